@@ -1,0 +1,103 @@
+// Exact fractions of any size. Shares and markups are never negative, so neither are these.
+import big { Nat }
+
+// Always in its lowest terms, so `==` compares values.
+pub type Fraction { pub readonly numerator: Nat, pub readonly denominator: Nat }
+  claim @denominator.value() > 0
+
+pub fn Fraction.new(numerator: Nat, denominator: Nat) -> Fraction {
+  require not denominator.is_zero()
+  claim result.numerator.value() * denominator.value()
+    == numerator.value() * result.denominator.value()
+
+  common = numerator.gcd(denominator)
+  Fraction {
+    numerator: divide_exactly(numerator, common),
+    denominator: divide_exactly(denominator, common),
+  }
+}
+
+pub fn Fraction.of(numerator: u64, denominator: u64 = 1) -> Fraction {
+  require denominator > 0
+
+  Fraction(Nat.from_u64(numerator), Nat.from_u64(denominator))
+}
+
+// The library's gcd isn't proved, so a division by one is tested for a remainder.
+pub fn divide_exactly(number: Nat, divisor: Nat) -> Nat {
+  claim divisor.value() > 0 and result.value() * divisor.value() == number.value()
+
+  division = number.div_rem(divisor) else panic("a common divisor is never zero")
+  if not division.remainder.is_zero() { panic("a common divisor leaves no remainder") }
+  division.quotient
+}
+
+pub fn Fraction.is_zero(self) -> Bool { @numerator.is_zero() }
+
+pub fn Fraction.add(self, other: Fraction) -> Fraction {
+  Fraction(
+    @numerator.mul(other.denominator).add(other.numerator.mul(@denominator)),
+    @denominator.mul(other.denominator),
+  )
+}
+
+// Returns none if `other` is larger.
+pub fn Fraction.checked_sub(self, other: Fraction) -> Fraction? {
+  difference = try @numerator.mul(other.denominator).checked_sub(other.numerator.mul(@denominator))
+  Fraction(difference, @denominator.mul(other.denominator))
+}
+
+pub fn Fraction.mul(self, other: Fraction) -> Fraction {
+  Fraction(@numerator.mul(other.numerator), @denominator.mul(other.denominator))
+}
+
+// Reads a percentage such as 12.5%, or a fraction such as 1/3. A bare number could mean either.
+pub fn Fraction.parse(text: Str) -> Fraction? {
+  if text.strip_suffix("%") is some(percent) {
+    (units, after_point) = percent.cut('.')
+    if units.is_empty() or after_point == "" { return none }
+    decimals = after_point else ""
+    return Fraction(try parse_digits("{units}{decimals}"), power_of_ten(decimals.size + 2))
+  }
+
+  (above, below) = text.cut('/')
+  denominator = try parse_digits(try below)
+  if denominator.is_zero() { return none }
+  Fraction(try parse_digits(above), denominator)
+}
+
+fn parse_digits(digits: Str) -> Nat? { Nat.parse_decimal(digits, max_digits: digits.size) }
+
+fn power_of_ten(exponent: Size) -> Nat { Nat.from_u64(10).pow(exponent) }
+
+// The exact value, as in 25/49 or 1.
+pub fn Fraction.exact_text(self) -> Text {
+  if @denominator == Nat.from_u64(1) { "{@numerator}" } else { "{@numerator}/{@denominator}" }
+}
+
+const percent_places = 4
+
+// A percentage with four decimal places, after a ~ if it had to be rounded.
+pub fn Fraction.percent_text(self) -> Text {
+  (digits, is_exact) = @rounded_percent(percent_places)
+  if is_exact { "{digits}%" } else { "~{digits}%" }
+}
+
+// The exact value in a form that `parse` reads: a percentage if its decimals end, or else a
+// fraction. Messages use this, since rounding could make a leaking pool's total look like 100%.
+pub fn Fraction.rate_text(self) -> Text {
+  // If the decimals end at all, they end within as many places as the denominator has bits.
+  (digits, is_exact) = @rounded_percent(@denominator.bit_length())
+  if is_exact { "{digits.without_trailing_zeros()}%" } else { @exact_text() }
+}
+
+// The digits of the percentage, with a half rounded up, and whether they're exact.
+fn Fraction.rounded_percent(self, places: Size) -> (Text, Bool) {
+  scaled = @numerator.mul(power_of_ten(places + 2))
+  division = scaled.div_rem(@denominator) else panic("a denominator is never zero")
+  rounds_up = division.remainder.shl(1).compare(@denominator) >= 0
+  rounded = if rounds_up { division.quotient.add(Nat.from_u64(1)) } else { division.quotient }
+  digits = rounded.decimal().pad_start(places + 1, '0')
+  point = digits.size - places
+  ("{digits[..point]}.{digits[point..]}", division.remainder.is_zero())
+}
