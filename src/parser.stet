@@ -1,0 +1,196 @@
+// Reads a file of rules, which has one statement on each line, in any order:
+//
+//     company "UK Sales", France
+//     pool IT, HR
+//     rule it-hr: 20% of IT to HR plus 5%
+import scan
+import ./fraction { Fraction }
+import ./plan { Account, Plan, Pool, Rule }
+
+pub data Mistake { line: Int, message: Text }
+
+// Every line that's wrong, in order.
+pub data Mistakes { all: List<Mistake> }
+
+type BadLine { message: Text }
+type Token = word(Text) | quoted(Text) | colon | comma
+type Statement = blank | companies(List<Text>) | pools(List<Text>) | rule(WrittenRule)
+data WrittenRule { name: Text, from: Text, to: Text, share: Fraction, markup: Fraction }
+
+// A file's statements, before the names in its rules have been looked up.
+data Draft {
+  pools: List<Pool> = [],
+  companies: List<Text> = [],
+  rules: List<(Int, WrittenRule)> = [],
+  account_lines: Map<Text, Int> = Map(),
+  rule_lines: Map<Text, Int> = Map(),
+}
+
+pub fn parse(text: Str) -> Plan {
+  var draft = Draft {}, mistakes = List<Mistake>()
+  for index, content in text.trim_prefix("\u{feff}").lines() {
+    line = index + 1
+    draft.add(line, parse_statement(tokenize(content))) catch e {
+      mistakes.push(Mistake { line, message: e.message })
+    }
+  }
+
+  // A bad declaration would make each rule that uses its names look wrong too, so stop here.
+  if not mistakes.is_empty() { fail Mistakes { all: mistakes } }
+  draft.resolve()
+}
+
+fn Draft.add(edit self, line: Int, statement: Statement) {
+  match statement {
+    :blank => {}
+    :companies(names) => for name in names {
+      declare(edit @account_lines, name, line)
+      @companies.push(name)
+    }
+    :pools(names) => for name in names {
+      declare(edit @account_lines, name, line)
+      @pools.push(Pool { name, line })
+    }
+    :rule(rule) => {
+      declare(edit @rule_lines, rule.name, line)
+      @rules.push((line, rule))
+    }
+  }
+}
+
+fn declare(edit lines: Map<Text, Int>, name: Str, line: Int) {
+  if lines.get(name) is some(first) {
+    fail BadLine { message: "the name \"{name}\" is already used on line {first}" }
+  }
+
+  lines[name] = line
+}
+
+fn Draft.resolve(self) -> Plan {
+  var accounts = Map<Text, Account>()
+  for number, name in @pools.map(pool => pool.name) + @companies { accounts[name] = number }
+
+  var resolved = Plan { pools: @pools, companies: @companies }, mistakes = List<Mistake>()
+  for (line, written) in @rules {
+    add_rule(edit resolved, accounts, line, written) catch e {
+      mistakes.push(Mistake { line, message: e.message })
+    }
+  }
+
+  // Otherwise the wrong file, or one that was saved empty, would pass the check.
+  if @pools.is_empty() and @rules.is_empty() {
+    mistakes.push(Mistake { line: 1, message: "there are no pools to check" })
+  }
+
+  if not mistakes.is_empty() { fail Mistakes { all: mistakes } }
+  resolved
+}
+
+fn add_rule(edit resolved: Plan, accounts: Map<Text, Account>, line: Int, rule: WrittenRule) {
+  from = look_up(accounts, rule.from)
+  if not resolved.is_pool(from) {
+    fail BadLine { message: "\"{rule.from}\" is a company, and only a pool can charge costs out" }
+  }
+
+  to = look_up(accounts, rule.to)
+  resolved.pools[from].rules.push(Rule {
+    name: rule.name,
+    line,
+    from,
+    to,
+    share: rule.share,
+    markup: rule.markup,
+  })
+}
+
+fn look_up(accounts: Map<Text, Account>, name: Str) -> Account {
+  accounts.get(name) else fail BadLine { message: "no pool or company is named \"{name}\"" }
+}
+
+fn tokenize(line: Str) -> List<Token> {
+  var scanner = scan.new(line), tokens = List<Token>()
+  loop {
+    _ = scanner.eat_chars_while(c => c.is_space())
+    if scanner.is_at_end() or scanner.eat("#") { return tokens }
+    tokens.push(next_token(edit scanner))
+  }
+}
+
+fn next_token(edit scanner: scan.Scanner) -> Token {
+  if scanner.eat(":") { return :colon }
+  if scanner.eat(",") { return :comma }
+  if not scanner.eat("\"") {
+    return :word(printable(scanner.eat_chars_while(c => not ends_word(c))))
+  }
+
+  name = scanner.eat_until('"')
+  if not scanner.eat("\"") { fail BadLine { message: "a quote isn't closed" } }
+  if name.is_blank() { fail BadLine { message: "a name can't be blank" } }
+  :quoted(printable(name))
+}
+
+fn ends_word(c: Char) -> Bool { c.is_space() or c is ':' | ',' | '#' | '"' }
+
+// Names go into the report, where a control character could hide or forge a line.
+fn printable(text: Str) -> Text {
+  if text.char_list().any(c => c.is_unsafe_to_print()) {
+    fail BadLine { message: "this line has a control character in it" }
+  }
+
+  text
+}
+
+fn parse_statement(tokens: [Token]) -> Statement {
+  match tokens {
+    [] => :blank
+    [:word("company"), ..] => :companies(parse_names(tokens[1..]))
+    [:word("pool"), ..] => :pools(parse_names(tokens[1..]))
+    [:word("rule"), ..] => :rule(parse_rule(tokens[1..]))
+    else => fail BadLine { message: "expected a line to begin with company, pool or rule" }
+  }
+}
+
+fn parse_names(tokens: [Token]) -> List<Text> {
+  tokens.split_where(token => token is :comma).map(between => {
+    [name] = between else fail BadLine {
+      message: "expected names with commas between them, and quotes around any that has a space",
+    }
+
+    parse_name(name)
+  })
+}
+
+fn parse_rule(tokens: [Token]) -> WrittenRule {
+  [name, :colon, :word(share), :word("of"), from, :word("to"), to, ..] = tokens else fail BadLine {
+    message: "expected a rule such as: rule it-uk: 40% of IT to \"UK Sales\" plus 5%",
+  }
+
+  markup = match tokens[7..] {
+    [] => Fraction.of(0)
+    [:word("plus"), :word(rate)] => parse_rate(rate)
+    else => fail BadLine {
+      message: "expected the rule to end after its recipient, or with a markup such as: plus 5%",
+    }
+  }
+
+  WrittenRule {
+    name: parse_name(name),
+    from: parse_name(from),
+    to: parse_name(to),
+    share: parse_rate(share),
+    markup,
+  }
+}
+
+fn parse_name(token: Token) -> Text {
+  match token {
+    :word(name) | :quoted(name) => name
+    :colon | :comma => fail BadLine { message: "a name is missing" }
+  }
+}
+
+fn parse_rate(text: Str) -> Fraction {
+  Fraction.parse(text) else fail BadLine {
+    message: "expected a percentage such as 12.5% or a fraction such as 1/3, but found \"{text}\"",
+  }
+}

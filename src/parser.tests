@@ -1,0 +1,85 @@
+fn mistakes_in(text: Str) -> List<Text> {
+  _ = parse(text) catch e {
+    return e.all.map(mistake => "{mistake.line}: {mistake.message}")
+  }
+
+  []
+}
+
+test "a rule is read with its pool, recipient, share and markup" {
+  read = parse("""
+    # Rules may come before the names that they use.
+    rule it-uk: 2/3 of IT to "UK #1, Ltd" plus 7.5%  # a comment
+
+    company France, "UK #1, Ltd"
+    pool HR, IT
+    rule "back office":12.5% of IT to HR
+    """)
+  expect read.companies == ["France", "UK #1, Ltd"]
+  expect read.pools[0] == Pool { name: "HR", line: 5 }
+  expect read.pools[1].rules == [
+    Rule {
+      name: "it-uk",
+      line: 2,
+      from: 1,
+      to: 3,
+      share: Fraction.of(2, 3),
+      markup: Fraction.of(3, 40),
+    },
+    Rule {
+      name: "back office",
+      line: 6,
+      from: 1,
+      to: 0,
+      share: Fraction.of(1, 8),
+      markup: Fraction.of(0),
+    },
+  ]
+}
+
+test "a byte-order mark, CR LF and spaces from a word processor are accepted" {
+  expect parse("\u{feff}pool\u{a0}Zürich\r\ncompany\tUK\r\n") == parse("pool Zürich\ncompany UK")
+}
+
+test "a keyword can be a name" {
+  expect mistakes_in("pool of\ncompany plus\nrule rule: 100% of of to plus plus 1%") == []
+}
+
+test "each malformed line is reported" {
+  line = each(
+    "polo A",
+    "pool",
+    "pool A B",
+    "pool A,",
+    "pool :",
+    "pool \"A",
+    "pool \" \"",
+    "pool A\u{1b}[2J",
+    "rule r 5% of IT to UK",
+    "rule r: 5 of IT to UK",
+    "rule r: 5,5% of IT to UK",
+    "rule r: 5% of IT to UK Sales",
+    "rule r: 5% of IT to UK plus",
+    "rule r: 5% of IT to UK plus -1%",
+    "rule r: 5% of IT to UK plus 1% plus 2%",
+  )
+  expect mistakes_in("pool IT\n{line}\ncompany UK\n?").map(text => text[..2]) == ["2:", "4:"]
+}
+
+test "a name means one thing" {
+  expect mistakes_in("pool A\ncompany A\nrule r: 1% of A to A\nrule r: 2% of A to A") == [
+    "2: the name \"A\" is already used on line 1",
+    "4: the name \"r\" is already used on line 3",
+  ]
+}
+
+test "a rule goes from a declared pool to a declared account" {
+  expect mistakes_in("pool IT\ncompany UK\nrule a: 1% of IT to uk\nrule b: 1% of UK to IT") == [
+    "3: no pool or company is named \"uk\"",
+    "4: \"UK\" is a company, and only a pool can charge costs out",
+  ]
+}
+
+test "a file with nothing to check doesn't pass" {
+  expect mistakes_in(each("", "# nothing", "company UK")) == ["1: there are no pools to check"]
+}

@@ -1,0 +1,27 @@
+// A group's charging rules, with every name looked up.
+import ./fraction { Fraction }
+
+// A pool or a company. The pools are numbered first, in order, and then the companies.
+pub type Account = Size
+
+// Charges a share of everything in a pool to an account, and adds a markup, which may be zero.
+pub data Rule {
+  name: Text,
+  line: Int,
+  from: Account,
+  to: Account,
+  share: Fraction,
+  markup: Fraction,
+}
+
+// A pool has costs of its own and receives charges. Its rules have to charge all of that out.
+pub data Pool { name: Text, line: Int, rules: List<Rule> = [] }
+
+// What's charged to a company stays there.
+pub data Plan { pools: List<Pool>, companies: List<Text> }
+
+pub fn Plan.is_pool(self, account: Account) -> Bool { account < @pools.size }
+
+pub fn Plan.name_of(self, account: Account) -> Str {
+  if @is_pool(account) { @pools[account].name } else { @companies[account - @pools.size] }
+}
