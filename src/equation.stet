@@ -1,0 +1,324 @@
+// One pool's equation, and the two steps that solve a system of them.
+//
+// An equation says where a unit that enters a pool goes. If it's split into 10 parts, 3 for HR and
+// 7 for UK, then 10 IT = 3 HR + 7 UK. Everything is a whole number, so nothing is ever rounded.
+//
+// The claims here give each account an arbitrary value, and say that a pool is *covered* if what it
+// passes on is worth at least its own value. Each step keeps a pool covered, for all values at
+// once. What a user relies on follows from that one fact, by choosing the values.
+import big { Nat }
+import ./fraction { Fraction, divide_exactly }
+import ./plan { Account, Rule }
+
+// Whether the rules' markups are left aside or added.
+pub type Basis = at_cost | with_markups
+
+pub data Term { account: Account, parts: Nat }
+
+pub type Equation {
+  pub readonly pool: Account,
+  pub readonly whole: Nat,
+  pub readonly terms: List<Term>,
+}
+  claim @whole.value() > 0
+  // No account appears twice.
+  claim is_in_order(@terms)
+
+// At least as much comes back to a pool as it charged out. `returned` is the amount for each unit.
+pub data Unsettled { returned: Fraction }
+
+// A value for each account. Those past the end of the list have the value `others`.
+pub spec data Values { listed: List<Int>, others: Int }
+
+pub spec fn Values.at(self, account: Int) -> Int { @listed.get(account) else @others }
+
+pub spec fn worth(terms: [Term], values: Values) -> Int {
+  terms.sum(term => term.parts.value() * values.at(term.account))
+}
+
+pub spec fn Equation.is_covered(self, values: Values) -> Bool {
+  @whole.value() * values.at(@pool) <= worth(@terms, values)
+}
+
+pub spec fn is_in_order(terms: [Term]) -> Bool {
+  every j in 0..terms.size {
+    every i in 0..j { terms[i].account < terms[j].account }
+  }
+}
+
+// A fraction that needn't be in its lowest terms.
+pub spec data Ratio { above: Int, below: Int }
+
+// What a rule charges for each unit in its pool: its share, or its share times (1 + its markup).
+pub spec fn rate(rule: Rule, basis: Basis) -> Ratio {
+  share = Ratio { above: rule.share.numerator.value(), below: rule.share.denominator.value() }
+  if basis is :at_cost { return share }
+  Ratio {
+    above: share.above * (rule.markup.denominator.value() + rule.markup.numerator.value()),
+    below: share.below * rule.markup.denominator.value(),
+  }
+}
+
+// The sum, over the rules, of each one's rate times its recipient's value.
+pub spec fn passed_on(rules: [Rule], basis: Basis, values: Values) -> Ratio {
+  claim result.below > 0
+
+  last = rules.last() else return Ratio { above: 0, below: 1 }
+  before = passed_on(rules[..rules.size - 1], basis, values)
+  added = rate(last, basis)
+  Ratio {
+    above: before.above * added.below + added.above * values.at(last.to) * before.below,
+    below: before.below * added.below,
+  }
+}
+
+pub spec fn rules_cover(pool: Int, rules: [Rule], basis: Basis, values: Values) -> Bool {
+  total = passed_on(rules, basis, values)
+  values.at(pool) * total.below <= total.above
+}
+
+pub fn Equation.of(pool: Account, rules: [Rule], basis: Basis) -> Equation {
+  claim result.pool == pool
+  claim every values: Values {
+    result.is_covered(values) == rules_cover(pool, rules, basis, values)
+  }
+
+  whole = common_denominator(rules, basis)
+  var terms = List<Term>()
+  for at, rule in rules {
+    invariant every values: Values {
+      worth(terms, values) * passed_on(rules[..at], basis, values).below
+        == passed_on(rules[..at], basis, values).above * whole.value()
+    }
+
+    (above, below) = rate_of(rule, basis)
+    parts = divide_exactly(whole, below).mul(above)
+
+    prove every values: Values {
+      (worth(terms, values) + parts.value() * values.at(rule.to))
+          * passed_on(rules[..at + 1], basis, values).below
+        == passed_on(rules[..at + 1], basis, values).above * whole.value()
+    } by {
+      adding_a_rule(
+        passed_on(rules[..at], basis, values),
+        rate(rule, basis),
+        values.at(rule.to),
+        worth(terms, values),
+        parts.value(),
+        whole.value(),
+      )
+    }
+
+    // A rule for 0% carries nothing, so it mustn't tie its pool to its recipient.
+    if not parts.is_zero() { terms.push(Term { account: rule.to, parts }) }
+  }
+
+  prove every values: Values {
+    (whole.value() * values.at(pool) <= worth(terms, values))
+      == rules_cover(pool, rules, basis, values)
+  } by {
+    equal_ratios_compare_alike(
+      passed_on(rules, basis, values),
+      worth(terms, values),
+      whole.value(),
+      values.at(pool),
+    )
+  }
+
+  in_lowest_terms(pool, whole, collected(terms))
+}
+
+// Replaces the term at `at` with what that pool's own equation says.
+pub fn Equation.substituted(self, at: Size, other: Equation) -> Equation {
+  require at < @terms.size and @terms[at].account == other.pool
+  claim result.pool == @pool
+  claim every values: Values {
+    if @is_covered(values) and other.is_covered(values) { result.is_covered(values) }
+  }
+
+  var kept = copy @terms
+  replaced = kept.remove(at)
+  terms = scaled(kept, other.whole) + scaled(other.terms, replaced.parts)
+  prove every values: Values {
+    if @is_covered(values) and other.is_covered(values) {
+      @whole.value() * other.whole.value() * values.at(@pool) <= worth(terms, values)
+    }
+  } by {
+    prove worth(@terms, values)
+      == worth(kept, values) + replaced.parts.value() * values.at(other.pool)
+    prove worth(terms, values)
+      == other.whole.value() * worth(kept, values)
+        + replaced.parts.value() * worth(other.terms, values)
+    mul_monotonic(@whole.value() * values.at(@pool), worth(@terms, values), other.whole.value())
+    mul_monotonic(
+      other.whole.value() * values.at(other.pool),
+      worth(other.terms, values),
+      replaced.parts.value(),
+    )
+  }
+
+  in_lowest_terms(@pool, @whole.mul(other.whole), collected(terms))
+}
+
+// Removes the pool's charge to itself. What comes back goes round again and again, and so in the
+// end it's shared among the other terms in proportion. That's only true if it shrinks each time.
+pub fn Equation.isolated(take self) -> Equation {
+  claim if succeeds { result.pool == old @pool }
+  claim every values: Values {
+    if succeeds and (old self).is_covered(values) { result.is_covered(values) }
+  }
+
+  at = @position_of(@pool) else return self
+  var terms = copy @terms
+  returned = terms.remove(at).parts
+  if returned.compare(@whole) >= 0 { fail Unsettled { returned: Fraction(returned, @whole) } }
+  whole = @whole.checked_sub(returned) else panic("less came back than went out")
+  Equation { pool: @pool, whole, terms }
+}
+
+pub fn Equation.position_of(self, account: Account) -> Size? {
+  claim if result is some(at) { at < @terms.size and @terms[at].account == account }
+
+  at = @terms.partition_point(term => term.account < account)
+  if at < @terms.size and @terms[at].account == account { at } else { none }
+}
+
+// How much of each unit goes to this account.
+pub fn Equation.share_of(self, account: Account) -> Fraction {
+  at = @position_of(account) else return Fraction.of(0)
+  Fraction(@terms[at].parts, @whole)
+}
+
+// How much of each unit goes to all the accounts together.
+pub fn Equation.total(self) -> Fraction {
+  var parts = Nat.zero()
+  for term in @terms { parts = parts.add(term.parts) }
+  Fraction(parts, @whole)
+}
+
+// A numerator and a denominator.
+fn rate_of(rule: Rule, basis: Basis) -> (Nat, Nat) {
+  claim result.0.value() == rate(rule, basis).above and result.1.value() == rate(rule, basis).below
+
+  match basis {
+    :at_cost => (rule.share.numerator, rule.share.denominator)
+    :with_markups => (
+      rule.share.numerator.mul(rule.markup.denominator.add(rule.markup.numerator)),
+      rule.share.denominator.mul(rule.markup.denominator),
+    )
+  }
+}
+
+fn common_denominator(rules: [Rule], basis: Basis) -> Nat {
+  claim result.value() > 0
+
+  var common = Nat.from_u64(1)
+  for rule in rules {
+    invariant common.value() > 0
+
+    (_, below) = rate_of(rule, basis)
+    common = common.mul(divide_exactly(below, below.gcd(common)))
+  }
+
+  common
+}
+
+fn scaled(terms: [Term], factor: Nat) -> List<Term> {
+  claim every values: Values {
+    worth(result, values) == factor.value() * worth(terms, values)
+  }
+
+  var products = List<Term>()
+  for at, term in terms {
+    invariant every values: Values {
+      worth(products, values) == factor.value() * worth(terms[..at], values)
+    }
+
+    products.push(Term { account: term.account, parts: term.parts.mul(factor) })
+  }
+
+  products
+}
+
+// Sorts the terms, and adds together those for the same account.
+fn collected(take terms: List<Term>) -> List<Term> {
+  claim is_in_order(result)
+  claim every values: Values { worth(result, values) == worth(old terms, values) }
+
+  terms.sort_by(term => term.account)
+  var sums = List<Term>()
+  for at, term in terms {
+    invariant is_in_order(sums)
+    invariant every sum in sums { at > 0 and sum.account <= terms[at - 1].account }
+    invariant every values: Values { worth(sums, values) == worth(terms[..at], values) }
+
+    if sums.size > 0 and sums[sums.size - 1].account == term.account {
+      sums[sums.size - 1].parts = sums[sums.size - 1].parts.add(term.parts)
+    } else {
+      sums.push(term)
+    }
+  }
+
+  sums
+}
+
+// Without this, the numbers would double in length with each pool of a circle.
+fn in_lowest_terms(pool: Account, whole: Nat, take terms: List<Term>) -> Equation {
+  proved require whole.value() > 0 and is_in_order(terms)
+  claim result.pool == pool
+  claim every values: Values {
+    result.is_covered(values) == (whole.value() * values.at(pool) <= worth(old terms, values))
+  }
+
+  one = Nat.from_u64(1)
+  var common = copy whole
+  for term in terms {
+    common = term.parts.gcd(common)
+    if common == one { return Equation { pool, whole, terms } }
+  }
+
+  Equation { pool, whole: divide_exactly(whole, common), terms: divided(terms, common) }
+}
+
+fn divided(terms: [Term], divisor: Nat) -> List<Term> {
+  claim result.size == terms.size
+  claim every i in 0..terms.size { result[i].account == terms[i].account }
+  claim every values: Values {
+    divisor.value() * worth(result, values) == worth(terms, values)
+  }
+
+  var quotients = List<Term>()
+  for at, term in terms {
+    invariant quotients.size == at
+    invariant every i in 0..at { quotients[i].account == terms[i].account }
+    invariant every values: Values {
+      divisor.value() * worth(quotients, values) == worth(terms[..at], values)
+    }
+
+    quotients.push(Term { account: term.account, parts: divide_exactly(term.parts, divisor) })
+  }
+
+  quotients
+}
+
+proof fn adding_a_rule(
+  before: Ratio,
+  added: Ratio,
+  value: Int,
+  so_far: Int,
+  parts: Int,
+  whole: Int,
+) {
+  require so_far * before.below == before.above * whole
+  require parts * added.below == added.above * whole
+  claim (so_far + parts * value) * (before.below * added.below)
+    == (before.above * added.below + added.above * value * before.below) * whole
+
+  multiply_both_sides(so_far * before.below, before.above * whole, added.below)
+  multiply_both_sides(parts * added.below, added.above * whole, value * before.below)
+}
+
+proof fn equal_ratios_compare_alike(ratio: Ratio, parts: Int, whole: Int, value: Int) {
+  require whole > 0, ratio.below > 0, parts * ratio.below == ratio.above * whole
+  claim (whole * value <= parts) == (value * ratio.below <= ratio.above)
+}
