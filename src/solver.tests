@@ -1,0 +1,60 @@
+import ./parser
+
+// A, B and C are accounts 0 to 2, and X and Y are 3 and 4. A pool with no rules is left out.
+fn solution_of(rules: [Str]) -> Solution {
+  var text = "pool A, B, C\ncompany X, Y\n"
+  for number, rule in rules { text.add("rule {number}: {rule}\n") }
+  var system = List<Equation?>()
+  for number, pool in parser.parse(text).pools {
+    system.push(
+      if pool.rules.is_empty() { none } else { Equation.of(number, pool.rules, :with_markups) }
+    )
+  }
+
+  solve(system)
+}
+
+fn Solution.written(self) -> List<Text> {
+  @landings.map(landing => {
+    row = landing else return "none"
+    "{row.share_of(3).exact_text()} {row.share_of(4).exact_text()}"
+  })
+}
+
+test "a circle is solved, and so is a pool that charges into it" {
+  solution = solution_of([
+    "20% of A to B", "80% of A to X", "10% of B to A", "90% of B to Y", "50% of C to A",
+    "50% of C to B",
+  ])
+  expect solution.written() == ["40/49 9/49", "4/49 45/49", "22/49 27/49"]
+  expect solution.runaways == []
+}
+
+test "a pool that's left out stops only those that reach it" {
+  solution = solution_of(["100% of A to X", "50% of B to A", "50% of B to C"])
+  expect solution.written() == ["1 0", "none", "none"]
+  expect solution.runaways == []
+}
+
+test "a circle that only just settles is solved" {
+  solution = solution_of(["100% of A to B", "80% of B to A plus 24.9999%", "20% of B to X"])
+  expect solution.written() == ["250000 0", "250000 0", "none"]
+}
+
+test "a circle that returns all that it charges has no solution" {
+  solution =
+    solution_of(["100% of A to B", "80% of B to A plus 25%", "20% of B to X", "100% of C to A"])
+  expect solution.written() == ["none", "none", "none"]
+  expect solution.runaways == [Runaway { pool: 1, returned: Fraction.of(1) }]
+}
+
+test "two loops that each settle alone can run away together" {
+  solution = solution_of([
+    "45% of A to B",
+    "45% of A to C",
+    "10% of A to X",
+    "100% of B to A plus 20%",
+    "100% of C to A plus 20%",
+  ])
+  expect solution.runaways == [Runaway { pool: 0, returned: Fraction.of(108, 100) }]
+}
