@@ -5,7 +5,8 @@
 //
 // The claims here give each account an arbitrary value, and say that a pool is *covered* if what it
 // passes on is worth at least its own value. Each step keeps a pool covered, for all values at
-// once. What a user relies on follows from that one fact, by choosing the values.
+// once. What a user relies on follows from that one fact, by choosing
+// the values (see allocation.stet).
 import big { Nat }
 import ./fraction { Fraction, divide_exactly }
 import ./plan { Account, Rule }
@@ -190,10 +191,14 @@ pub fn Equation.share_of(self, account: Account) -> Fraction {
 }
 
 // How much of each unit goes to all the accounts together.
-pub fn Equation.total(self) -> Fraction {
+pub fn Equation.total(self) -> Fraction { Fraction(@total_parts(), @whole) }
+
+pub fn Equation.total_parts(self) -> Nat {
+  claim result.value() == @terms.sum(term => term.parts.value())
+
   var parts = Nat.zero()
   for term in @terms { parts = parts.add(term.parts) }
-  Fraction(parts, @whole)
+  parts
 }
 
 // A numerator and a denominator.

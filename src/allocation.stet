@@ -1,0 +1,151 @@
+// Decides which costs are accepted, and works out where one unit of each finally lands.
+part proofs/allocation
+
+import ./equation { Basis, Equation, Term, Values, passed_on, rules_cover, worth }
+import ./plan { Account, Plan, Pool, Rule }
+import ./solver { Runaway, all_covered, is_numbered, names_no_pool }
+
+// Where one unit of a pool's own cost finally lands.
+pub data Landing { at_cost: Equation, with_markups: Equation }
+
+// `costs` has an item for each pool, which is none if its cost is rejected.
+pub data Allocation { costs: List<Landing?>, runaways: List<Runaway> }
+
+pub fn allocate(plan: Plan) -> Allocation {
+  claim result.costs.size == plan.pools.size
+
+  // An accepted cost lands only at companies, and leaving markups aside, its shares add up to one.
+  claim every cost in result.costs {
+    if cost is some(landing) {
+      names_no_pool(landing.at_cost, plan.pools.size)
+        and names_no_pool(landing.with_markups, plan.pools.size)
+        and landing.at_cost.terms.sum(term => term.parts.value()) == landing.at_cost.whole.value()
+    }
+  }
+
+  // Any solution of the rules' simultaneous equations agrees with the figures for an accepted cost.
+  claim every pool, cost in result.costs {
+    every values: Values {
+      if cost is some(landing) {
+        (not solves(plan, :at_cost, values) or gives(landing.at_cost, pool, values))
+          and (not solves(plan, :with_markups, values) or gives(landing.with_markups, pool, values))
+      }
+    }
+  }
+
+  // The cost of a pool that leaks or charges double is never accepted.
+  claim every pool, cost in result.costs {
+    cost is none or shares_total_one(plan.pools[pool].rules)
+  }
+
+  // No accepted cost is trapped, or inflated without end.
+  claim every pool, cost in result.costs {
+    every values: Values {
+      if never_drains(plan, values) and values.at(pool) > 0 { cost is none }
+    }
+  }
+
+  balanced = balanced_equations(plan)
+  marked_up = marked_up_equations(plan)
+  at_cost = solver.solve(balanced)
+  with_markups = solver.solve(marked_up)
+
+  var costs = List<Landing?>()
+  for pool in 0..plan.pools.size {
+    invariant costs.size == pool
+    invariant every done in 0..pool {
+      if costs[done] is some(landing) { is_sound(landing, plan, done) }
+    }
+
+    if at_cost.landings[pool] is some(bare) and with_markups.landings[pool] is some(billed) {
+      prove follows(bare, balanced) and follows(billed, marked_up)
+      proof adds_up_to_one(bare, balanced, plan)
+      proof agrees_with_solutions(bare, balanced, plan, :at_cost)
+      proof agrees_with_solutions(billed, marked_up, plan, :with_markups)
+      proof drains(billed, marked_up, plan)
+      costs.push(Landing { at_cost: bare, with_markups: billed })
+    } else {
+      costs.push(none)
+    }
+  }
+
+  Allocation { costs, runaways: with_markups.runaways }
+}
+
+pub spec fn shares_total_one(rules: [Rule]) -> Bool {
+  total = passed_on(rules, :at_cost, all_ones())
+  total.above == total.below
+}
+
+pub spec fn all_ones() -> Values { Values { listed: [], others: 1 } }
+
+// Each pool is worth exactly what its rules pass on. If one company is worth N and the others are
+// worth 0, a pool's value is then N times that company's final share of it.
+pub spec fn solves(plan: Plan, basis: Basis, values: Values) -> Bool {
+  every pool in 0..plan.pools.size { rules_give(pool, plan.pools[pool].rules, basis, values) }
+}
+
+pub spec fn rules_give(pool: Int, rules: [Rule], basis: Basis, values: Values) -> Bool {
+  total = passed_on(rules, basis, values)
+  values.at(pool) * total.below == total.above
+}
+
+pub spec fn gives(row: Equation, pool: Int, values: Values) -> Bool {
+  row.whole.value() * values.at(pool) == worth(row.terms, values)
+}
+
+// Counting only the money that's still in pools, each weighted by its value, no round of charges
+// makes it less. So money that starts in a pool whose value is above 0 is never all charged out.
+pub spec fn never_drains(plan: Plan, values: Values) -> Bool {
+  values.listed.size == plan.pools.size
+    and values.others == 0
+    and every pool in 0..plan.pools.size {
+      rules_cover(pool, plan.pools[pool].rules, :with_markups, values)
+    }
+}
+
+// Leaves out each pool whose shares don't total exactly 100%.
+fn balanced_equations(plan: Plan) -> List<Equation?> {
+  claim result.size == plan.pools.size
+  claim every pool in 0..result.size {
+    if result[pool] is some(row) {
+      stands_for(row, plan, pool, :at_cost) and shares_total_one(plan.pools[pool].rules)
+    }
+  }
+
+  var system = List<Equation?>()
+  for number, pool in plan.pools {
+    invariant system.size == number
+    invariant every done in 0..number {
+      if system[done] is some(row) {
+        stands_for(row, plan, done, :at_cost) and shares_total_one(plan.pools[done].rules)
+      }
+    }
+
+    row = Equation.of(number, pool.rules, :at_cost)
+    proof balance_carries_over(row, plan, number)
+    system.push(if row.total_parts().compare(row.whole) == 0 { row } else { none })
+  }
+
+  system
+}
+
+// Takes in every pool, so that a runaway circle is found even if it has other faults too.
+fn marked_up_equations(plan: Plan) -> List<Equation?> {
+  claim result.size == plan.pools.size
+  claim every pool in 0..result.size {
+    if result[pool] is some(row) { stands_for(row, plan, pool, :with_markups) }
+  }
+
+  var system = List<Equation?>()
+  for number, pool in plan.pools {
+    invariant system.size == number
+    invariant every done in 0..number {
+      if system[done] is some(row) { stands_for(row, plan, done, :with_markups) }
+    }
+
+    system.push(Equation.of(number, pool.rules, :with_markups))
+  }
+
+  system
+}

@@ -1,0 +1,37 @@
+import ./fraction { Fraction }
+import ./samples { plan_with }
+
+fn accepted(rules: [Str]) -> List<Bool> {
+  allocate(plan_with(rules)).costs.map(cost => cost is not none)
+}
+
+test "markups raise what's billed, and leave the shares alone" {
+  rules = ["20% of A to B plus 5%", "80% of A to X", "10% of B to A", "90% of B to Y plus 10%"]
+  landing = allocate(plan_with(rules)).costs[0] else panic("A is accepted")
+  expect landing.at_cost.share_of(4) == Fraction.of(40, 49)
+  expect landing.at_cost.share_of(5) == Fraction.of(9, 49)
+  expect landing.with_markups.share_of(4) == Fraction.of(800, 979)
+  expect landing.with_markups.share_of(5) == Fraction.of(189, 890)
+}
+
+test "three thirds are everything, and three times 33.33% isn't" {
+  expect accepted(["1/3 of A to B", "1/3 of A to X", "1/3 of A to Y"])[0]
+  expect not accepted(["33.33% of A to B", "33.33% of A to X", "33.33% of A to Y"])[0]
+}
+
+test "a leak and a double charge don't cancel out" {
+  rules = ["50% of A to B", "50% of A to C", "90% of B to X", "110% of C to X"]
+  expect accepted(rules) == [false, false, false, true]
+}
+
+test "a markup doesn't make up for a leak" { expect not accepted(["80% of A to X plus 25%"])[0] }
+
+test "a rule for 0% is no exit, and no way into trouble" {
+  rules = ["100% of A to B", "100% of B to A", "0% of B to X", "0% of C to A", "100% of C to X"]
+  expect accepted(rules) == [false, false, true, true]
+}
+
+test "a cost is rejected if any of it reaches a runaway circle" {
+  rules = ["0.001% of A to B", "99.999% of A to X", "50% of B to B plus 100%", "50% of B to X"]
+  expect accepted(rules) == [false, false, true, true]
+}
