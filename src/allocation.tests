@@ -1,4 +1,6 @@
 import ./fraction { Fraction }
+import ./model { Model, company_count, pool_count }
+import ./parser
 import ./samples { plan_with }
 
 fn accepted(rules: [Str]) -> List<Bool> {
@@ -34,4 +36,30 @@ test "a rule for 0% is no exit, and no way into trouble" {
 test "a cost is rejected if any of it reaches a runaway circle" {
   rules = ["0.001% of A to B", "99.999% of A to X", "50% of B to B plus 100%", "50% of B to X"]
   expect accepted(rules) == [false, false, true, true]
+}
+
+fn expect_to_match(group: Model) {
+  for pool, cost in allocate(parser.parse(group.source())).costs {
+    expect (cost is not none) == group.accepts(pool)
+    landing = cost else continue
+    for company in pool_count..pool_count + company_count {
+      for (row, has_markups) in [(landing.at_cost, false), (landing.with_markups, true)] {
+        (above, below) = group.final_share(pool, company, has_markups)
+        expect row.share_of(company) == Fraction.of(u64(above), u64(below))
+      }
+    }
+  }
+}
+
+test "verdicts and figures match the model's" (seed: u64) { expect_to_match(Model(seed)) }
+
+test "they match on 2,000 plans, in which both verdicts are common" {
+  var accepted_count = 0
+  for seed in 0..2000 {
+    group = Model(u64(seed))
+    expect_to_match(group)
+    if group.accepts(0) { accepted_count += 1 }
+  }
+
+  expect 400 < accepted_count < 1600
 }

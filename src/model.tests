@@ -1,0 +1,126 @@
+// A slow model of the spec, which shares no code with the program. It finds paths by brute force,
+// and solves the equations by determinants.
+import random
+
+pub const pool_count = 5
+pub const company_count = 2
+
+// A charge's share is `weight` out of its pool's whole.
+pub data Charge { from: Int, to: Int, weight: Int, markup_percent: Int }
+pub data Model { charges: List<Charge>, wholes: List<Int> }
+
+// Most pools balance. The markups are large and round, so that some circles return exactly 100%.
+pub fn Model.new(seed: u64) -> Model {
+  var rng = random.new(seed), charges = List<Charge>(), wholes = List<Int>()
+  for from in 0..pool_count {
+    var total = 0
+    for _ in 0..=rng.below(4) {
+      weight = [0, 1, 1, 1, 1, 2, 3, 4][rng.below(8)]
+      markup_percent = [0, 0, 0, 0, 5, 25, 100, 200][rng.below(8)]
+      charges.push(Charge {
+        from,
+        to: rng.below(pool_count + company_count),
+        weight,
+        markup_percent,
+      })
+
+      total += weight
+    }
+
+    skew = match rng.below(25) {
+      0 => 1
+      1 => -1
+      else => 0
+    }
+
+    wholes.push(max(total + skew, 1))
+  }
+
+  Model { charges, wholes }
+}
+
+// Each rule is named after its charge's position, and is on the next line after that.
+pub fn Model.source(self) -> Text {
+  names = ["A", "B", "C", "D", "E", "X", "Y"]
+  var text = ""
+  for number, charge in @charges {
+    text.add("rule {number}: {charge.weight}/{@wholes[charge.from]} of {names[charge.from]}")
+    text.add(" to {names[charge.to]} plus {charge.markup_percent}%\n")
+  }
+
+  "{text}pool A, B, C, D, E\ncompany X, Y\n"
+}
+
+// The accounts that money in `start` can get to, including that one.
+pub fn Model.reached_from(self, start: Int) -> List<Int> {
+  var reached: List<Int> = [start]
+  for _ in 0..pool_count {
+    for charge in @charges {
+      if charge.weight > 0 and reached.has(charge.from) { _ = reached.push_unique(charge.to) }
+    }
+  }
+
+  reached
+}
+
+pub fn Model.pools_reached_from(self, start: Int) -> List<Int> {
+  @reached_from(start).filter(account => account < pool_count)
+}
+
+// Below 0 for a leak, and above it for a double charge.
+pub fn Model.excess(self, pool: Int) -> Int {
+  @charges.filter(charge => charge.from == pool).sum(charge => charge.weight) - @wholes[pool]
+}
+
+pub fn Model.accepts(self, pool: Int) -> Bool {
+  pools = @pools_reached_from(pool)
+  pools.all(other => @excess(other) == 0 and @reached_from(other).any(to => to >= pool_count))
+    and @settles(pools)
+}
+
+// Repeated charges Q die away exactly when every principal minor of I - Q is positive.
+pub fn Model.settles(self, pools: [Int]) -> Bool {
+  for subset in 1..(1 << pools.size) {
+    var chosen = List<Int>()
+    for at, pool in pools {
+      if (subset >> at) % 2 == 1 { chosen.push(pool) }
+    }
+
+    if determinant(@matrix(chosen, true)) <= 0 { return false }
+  }
+
+  true
+}
+
+// What `company` bears of a unit in `pool`, as a numerator and a denominator, by Cramer's rule.
+pub fn Model.final_share(self, pool: Int, company: Int, has_markups: Bool) -> (Int, Int) {
+  pools = @pools_reached_from(pool)
+  matrix = @matrix(pools, has_markups)
+  var replaced = copy matrix
+  for at, from in pools { replaced[at][0] = @charged(from, company, has_markups) }
+  (determinant(replaced), determinant(matrix))
+}
+
+// I - Q, with each row multiplied by 20 times its pool's whole.
+fn Model.matrix(self, pools: [Int], has_markups: Bool) -> List<List<Int>> {
+  pools.map(from => pools.map(to => {
+    (if from == to { 20 * @wholes[from] } else { 0 }) - @charged(from, to, has_markups)
+  }))
+}
+
+fn Model.charged(self, from: Int, to: Int, has_markups: Bool) -> Int {
+  @charges
+    .filter(charge => charge.from == from and charge.to == to)
+    .sum(charge => charge.weight * (if has_markups { 20 + charge.markup_percent / 5 } else { 20 }))
+}
+
+fn determinant(matrix: [List<Int>]) -> Int {
+  if matrix.is_empty() { return 1 }
+  var total = 0
+  for column, entry in matrix[0] {
+    minor = determinant(matrix[1..].map(row => row[..column] + row[column + 1..]))
+    total += (if column % 2 == 0 { entry * minor } else { -entry * minor })
+  }
+
+  total
+}
