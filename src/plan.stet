@@ -14,6 +14,9 @@ pub data Rule {
   markup: Fraction,
 }
 
+// A rule for 0% is allowed, but it isn't part of a circle, or a way out of one.
+pub fn Rule.carries_cost(self) -> Bool { not @share.is_zero() }
+
 // A pool has costs of its own and receives charges. Its rules have to charge all of that out.
 pub data Pool { name: Text, line: Int, rules: List<Rule> = [] }
 

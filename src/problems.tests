@@ -1,0 +1,101 @@
+import ./allocation
+import ./model { Model, pool_count }
+import ./parser
+import ./samples { plan_with }
+
+fn problems_of(plan: Plan) -> List<Problem> { find(plan, allocation.allocate(plan).runaways) }
+
+fn Circle.rule_names(self) -> Text { @rules.map(rule => rule.name).join(" ") }
+
+fn Problem.written(self) -> Text {
+  match @fault {
+    :leak(total) => "leak {@pool} {total.exact_text()}"
+    :double_charge(total) => "double {@pool} {total.exact_text()}"
+    :no_exit(circle) => "no exit {circle.rule_names()}"
+    :runaway(circle, _) => "runaway {circle.rule_names()}"
+  }
+}
+
+fn problems_in(rules: [Str]) -> List<Text> {
+  problems_of(plan_with(rules)).map(problem => problem.written())
+}
+
+test "a leak and a double charge are each located" {
+  expect problems_in(["100% of C to X", "1/3 of C to Y", "90% of B to C"])
+    == ["double 2 4/3", "leak 1 9/10"]
+}
+
+test "a pool with no rules leaks everything, at the line that declares it" {
+  expect problems_of(parser.parse("\npool A"))
+    == [Problem { pool: 0, line: 2, fault: :leak(Fraction.of(0)) }]
+}
+
+test "a circle's members don't include the rules that lead in or out" {
+  expect problems_in(["100% of C to A", "100% of B to A", "100% of A to B plus 5%", "0% of B to X"])
+    == ["no exit r2 r3"]
+  expect problems_in([
+    "100% of C to A",
+    "10% of B to X",
+    "90% of B to A",
+    "100% of A to B plus 12%",
+  ]) == ["runaway r3 r4"]
+}
+
+test "a circle whose exit leads to a trap isn't itself at fault" {
+  expect problems_in(["100% of A to B", "50% of B to A", "50% of B to C", "100% of C to C"])
+    == ["no exit r4"]
+}
+
+test "one fault doesn't hide another" {
+  expect problems_in(["90% of A to A plus 20%", "5% of A to B", "100% of B to B"])
+    == ["leak 0 19/20", "runaway r1", "no exit r3"]
+}
+
+test "a pool's own problem is named before one that it reaches" {
+  plan = plan_with(["90% of A to X", "90% of B to A", "100% of C to B"])
+  expect causes(plan, problems_of(plan)) == [0, 1, 0, none]
+}
+
+// Written as `Problem.written` writes them, in no particular order.
+fn expected_problems(group: Model) -> List<Text> {
+  var expected = List<Text>()
+  for pool in 0..pool_count {
+    total = Fraction.of(u64(group.wholes[pool] + group.excess(pool)), u64(group.wholes[pool]))
+    if group.excess(pool) < 0 { expected.push("leak {pool} {total.exact_text()}") }
+    if group.excess(pool) > 0 { expected.push("double {pool} {total.exact_text()}") }
+
+    members = group.pools_reached_from(pool).filter(other => group.reached_from(other).has(pool))
+    var names = List<Text>()
+    for number, charge in group.charges {
+      if charge.weight > 0 and members.has(charge.from) and members.has(charge.to) {
+        names.push("{number}")
+      }
+    }
+
+    if names.is_empty() or members.min() != pool { continue }
+    if group.reached_from(pool).size == members.size {
+      expected.push("no exit {names.join(" ")}")
+    } else if not group.settles(members) {
+      expected.push("runaway {names.join(" ")}")
+    }
+  }
+
+  expected
+}
+
+test "the problems are the model's, and each rejected cost reaches the one that's blamed" {
+  var kinds = Set<Text>()
+  for seed in 0..2000 {
+    group = Model(u64(seed))
+    plan = parser.parse(group.source())
+    found = problems_of(plan)
+    expect found.map(problem => problem.written()).sorted() == expected_problems(group).sorted()
+    for problem in found { _ = kinds.add(problem.written()[..2]) }
+    for pool, cause in causes(plan, found) {
+      expect (cause is none) == group.accepts(pool)
+      if cause is some(at) { expect group.reached_from(pool).has(found[at].pool) }
+    }
+  }
+
+  expect kinds.size == 4
+}
