@@ -1,0 +1,103 @@
+// Checks a plan, and words the outcome: each cost, then what's wrong, and then the verdict.
+import unicode
+import ./allocation { Landing }
+import ./fraction { Fraction }
+import ./plan { Plan, Rule }
+import ./problems { Circle, Fault, Problem }
+
+pub data Report { text: Text, is_accepted: Bool }
+
+// `file` is what the messages call the file that the plan came from.
+pub fn check(plan: Plan, file: Str) -> Report {
+  allocated = allocation.allocate(plan)
+  found = problems.find(plan, allocated.runaways)
+  causes = problems.causes(plan, found)
+
+  var text = ""
+  for number, pool in plan.pools {
+    // The solver and the search for problems reach their verdicts separately.
+    match (allocated.costs[number], causes[number]) {
+      (some(landing), none) => text.add("{pool.name}: accepted\n{landing_table(plan, landing)}\n")
+      (none, some(at)) => text.add(
+        "{pool.name}: rejected, because of the {title(found[at].fault)} at line {found[at].line}\n\n"
+      )
+      else => panic("a cost is rejected exactly when it can reach a problem")
+    }
+  }
+
+  for problem in found {
+    text.add("{file}:{problem.line}: error: {title(problem.fault)}: {explain(plan, problem)}\n")
+  }
+
+  accepted = allocated.costs.count(cost => cost is not none)
+  text.add("{accepted} of {plan.pools.size.with_noun("cost", "costs")} accepted, ")
+  text.add("{found.size.with_noun("error", "errors")}\n")
+  Report { text, is_accepted: accepted == plan.pools.size }
+}
+
+fn landing_table(plan: Plan, landing: Landing) -> Text {
+  var rows: List<List<Text>> = [["  lands at", "share", "with markups", "exact share"]]
+  for term in landing.at_cost.terms {
+    rows.push(
+      table_row(
+        plan.name_of(term.account),
+        landing.at_cost.share_of(term.account),
+        landing.with_markups.share_of(term.account),
+      )
+    )
+  }
+
+  rows.push(table_row("(total)", landing.at_cost.total(), landing.with_markups.total()))
+  unicode.format_table(rows, [:left, :right, :right, :left])
+}
+
+fn table_row(label: Str, share: Fraction, billed: Fraction) -> List<Text> {
+  ["  {label}", share.percent_text(), billed.percent_text(), share.exact_text()]
+}
+
+table title(fault: Fault) -> Str {
+  :leak(_)          => "leak"
+  :double_charge(_) => "double charge"
+  :no_exit(_)       => "circle with no exit"
+  :runaway(_, _)    => "runaway circle"
+}
+
+// A sentence, and then a line for each rule that's involved.
+fn explain(plan: Plan, problem: Problem) -> Text {
+  pool = plan.pools[problem.pool]
+  whole = Fraction.of(1)
+  match problem.fault {
+    :leak(total) => {
+      missing = whole.checked_sub(total) else panic("a leak is under 100%")
+      "{pool.name} charges out {total.rate_text()} of its costs, so {missing.rate_text()} lands nowhere\n"
+        + rule_list(plan, pool.rules)
+    }
+    :double_charge(total) => {
+      excess = total.checked_sub(whole) else panic("a double charge is over 100%")
+      "{pool.name} charges out {total.rate_text()} of its costs, which is {excess.rate_text()} too much\n"
+        + rule_list(plan, pool.rules)
+    }
+    :no_exit(circle) =>
+      "nothing that enters {member_names(plan, circle)} is ever charged to a company\n"
+        + rule_list(plan, circle.rules)
+    :runaway(circle, runaway) => {
+      returned = "at least {runaway.returned.percent_text()} of what {plan.name_of(runaway.pool)} charges out"
+      "charges never settle in {member_names(plan, circle)}, as {returned} comes back to it\n"
+        + rule_list(plan, circle.rules)
+    }
+  }
+}
+
+fn member_names(plan: Plan, circle: Circle) -> Text {
+  circle.pools.map(pool => plan.pools[pool].name).join(", ")
+}
+
+fn rule_list(plan: Plan, rules: [Rule]) -> Text {
+  rules.map(rule => "  line {rule.line}, {rule_text(plan, rule)}\n").join("")
+}
+
+fn rule_text(plan: Plan, rule: Rule) -> Text {
+  charge = "{rule.share.rate_text()} of {plan.name_of(rule.from)} to {plan.name_of(rule.to)}"
+  markup = if rule.markup.is_zero() { "" } else { " plus {rule.markup.rate_text()}" }
+  "rule {rule.name}: {charge}{markup}"
+}
