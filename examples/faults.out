@@ -35,4 +35,18 @@ faults.rules:24: error: runaway circle: charges never settle in Research, Patent
   line 24, rule research-patents: 100% of Research to Patents plus 8%
   line 25, rule patents-research: 95% of Patents to Research plus 8%
 
-1 of 8 costs accepted, 4 errors
+faults.rules:14: warning: possible double charge: Legal charges France more than once
+  line 14, rule legal-fr: 40% of Legal to France
+  line 15, rule legal-fr-old: 25% of Legal to France
+
+faults.rules:24: warning: markup on markup: Research adds a markup in
+  line 24, rule research-patents: 100% of Research to Patents plus 8%
+  to charges that were already marked up in
+  line 25, rule patents-research: 95% of Patents to Research plus 8%
+
+faults.rules:25: warning: markup on markup: Patents adds a markup in
+  line 25, rule patents-research: 95% of Patents to Research plus 8%
+  to charges that were already marked up in
+  line 24, rule research-patents: 100% of Research to Patents plus 8%
+
+1 of 8 costs accepted, 4 errors, 3 warnings

@@ -10,4 +10,10 @@ HR: accepted
   France    ~91.8367%     ~91.9305%  45/49
   (total)   100.0000%    ~100.5107%  1
 
-2 of 2 costs accepted, 0 errors
+group.rules:5: warning: markup on markup: IT adds a markup in
+  line 5, rule it-hr: 20% of IT to HR plus 5%
+  line 6, rule it-uk: 80% of IT to UK Sales plus 5%
+  to charges that were already marked up in
+  line 5, rule it-hr: 20% of IT to HR plus 5%
+
+2 of 2 costs accepted, 0 errors, 1 warning

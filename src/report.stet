@@ -4,6 +4,7 @@ import ./allocation { Landing }
 import ./fraction { Fraction }
 import ./plan { Plan, Rule }
 import ./problems { Circle, Fault, Problem }
+import ./warnings { Warning }
 
 pub data Report { text: Text, is_accepted: Bool }
 
@@ -29,9 +30,15 @@ pub fn check(plan: Plan, file: Str) -> Report {
     text.add("{file}:{problem.line}: error: {title(problem.fault)}: {explain(plan, problem)}\n")
   }
 
+  warned = warnings.find(plan)
+  for warning in warned {
+    text.add("{file}:{warning.first_rule().line}: warning: {warning_text(plan, warning)}\n")
+  }
+
   accepted = allocated.costs.count(cost => cost is not none)
   text.add("{accepted} of {plan.pools.size.with_noun("cost", "costs")} accepted, ")
-  text.add("{found.size.with_noun("error", "errors")}\n")
+  text.add("{found.size.with_noun("error", "errors")}, ")
+  text.add("{warned.size.with_noun("warning", "warnings")}\n")
   Report { text, is_accepted: accepted == plan.pools.size }
 }
 
@@ -85,6 +92,19 @@ fn explain(plan: Plan, problem: Problem) -> Text {
       "charges never settle in {member_names(plan, circle)}, as {returned} comes back to it\n"
         + rule_list(plan, circle.rules)
     }
+  }
+}
+
+fn warning_text(plan: Plan, warning: Warning) -> Text {
+  first = warning.first_rule()
+  pool = plan.name_of(first.from)
+  match warning {
+    :stacked_markups(above, beneath) =>
+      "markup on markup: {pool} adds a markup in\n{rule_list(plan, above)}"
+        + "  to charges that were already marked up in\n{rule_list(plan, beneath)}"
+    :repeated_charge(rules) =>
+      "possible double charge: {pool} charges {plan.name_of(first.to)} more than once\n"
+        + rule_list(plan, rules)
   }
 }
 

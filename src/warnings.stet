@@ -1,0 +1,62 @@
+// Locates what deserves an adviser's second look, but doesn't get a cost rejected.
+import ./plan { Account, Plan, Rule }
+
+pub type Warning =
+  // The markups that a pool adds, and those that are already in what it receives.
+  | stacked_markups(above: List<Rule>, beneath: List<Rule>)
+  // Rules that charge one pool to the same recipient.
+  | repeated_charge(List<Rule>)
+
+// The rule that the warning is reported at.
+pub fn Warning.first_rule(self) -> read Rule {
+  match self {
+    :stacked_markups(rules, _) | :repeated_charge(rules) => rules[0]
+  }
+}
+
+// Returns every warning, in the order of their lines.
+pub fn find(plan: Plan) -> List<Warning> {
+  incoming = rules_by_recipient(plan)
+  var found = List<Warning>()
+  for number, pool in plan.pools {
+    charges = pool.rules.filter(rule => rule.carries_cost())
+    for _, rules in charges.group_by(rule => rule.to) {
+      if rules.size > 1 { found.push(:repeated_charge(rules)) }
+    }
+
+    above = charges.filter(rule => not rule.markup.is_zero())
+    if above.is_empty() { continue }
+    beneath = markups_reaching(number, incoming)
+    if not beneath.is_empty() { found.push(:stacked_markups(above, beneath)) }
+  }
+
+  found.sorted_by(warning => warning.first_rule().line)
+}
+
+// For each pool, the rules that charge something to it.
+fn rules_by_recipient(plan: Plan) -> List<List<Rule>> {
+  var incoming = List.filled(plan.pools.size, List<Rule>())
+  for pool in plan.pools {
+    for rule in pool.rules {
+      if rule.carries_cost() and plan.is_pool(rule.to) { incoming[rule.to].push(rule) }
+    }
+  }
+
+  incoming
+}
+
+// The last markup on each route into the pool. Any before that one is in its own pool's warning.
+fn markups_reaching(pool: Account, incoming: [List<Rule>]) -> List<Rule> {
+  var markups = List<Rule>(), seen = Set.of([pool]), waiting: List<Account> = [pool]
+  while waiting.pop() is some(recipient) {
+    for rule in incoming[recipient] {
+      if not rule.markup.is_zero() {
+        markups.push(rule)
+      } else if seen.add(rule.from) {
+        waiting.push(rule.from)
+      }
+    }
+  }
+
+  markups.sorted_by(rule => rule.line)
+}
