@@ -101,6 +101,28 @@ pub fn Model.final_share(self, pool: Int, company: Int, has_markups: Bool) -> (I
   (determinant(replaced), determinant(matrix))
 }
 
+// The markups that a unit in `pool` would bear if each were on the bare cost, in the same form.
+pub fn Model.markup_on_cost(self, pool: Int) -> (Int, Int) {
+  pools = @pools_reached_from(pool)
+  matrix = @matrix(pools, false)
+  var replaced = copy matrix
+  for at, from in pools {
+    replaced[at][0] = @charges
+      .filter(charge => charge.from == from)
+      .sum(charge => charge.weight * charge.markup_percent / 5)
+  }
+
+  (determinant(replaced), determinant(matrix))
+}
+
+pub fn Model.passes_two_markups(self, pool: Int) -> Bool {
+  marked_up = @charges.filter(charge => charge.weight > 0 and charge.markup_percent > 0)
+  marked_up.any(
+    first => @reached_from(pool).has(first.from)
+      and marked_up.any(second => @reached_from(first.to).has(second.from))
+  )
+}
+
 // I - Q, with each row multiplied by 20 times its pool's whole.
 fn Model.matrix(self, pools: [Int], has_markups: Bool) -> List<List<Int>> {
   pools.map(from => pools.map(to => {

@@ -2,6 +2,7 @@
 import unicode
 import ./allocation { Landing }
 import ./fraction { Fraction }
+import ./markups { Markup }
 import ./plan { Plan, Rule }
 import ./problems { Circle, Fault, Problem }
 import ./warnings { Warning }
@@ -11,6 +12,7 @@ pub data Report { text: Text, is_accepted: Bool }
 // `file` is what the messages call the file that the plan came from.
 pub fn check(plan: Plan, file: Str) -> Report {
   allocated = allocation.allocate(plan)
+  added = markups.split(plan, allocated.costs)
   found = problems.find(plan, allocated.runaways)
   causes = problems.causes(plan, found)
 
@@ -18,7 +20,10 @@ pub fn check(plan: Plan, file: Str) -> Report {
   for number, pool in plan.pools {
     // The solver and the search for problems reach their verdicts separately.
     match (allocated.costs[number], causes[number]) {
-      (some(landing), none) => text.add("{pool.name}: accepted\n{landing_table(plan, landing)}\n")
+      (some(landing), none) => {
+        text.add("{pool.name}: accepted\n{landing_table(plan, landing)}")
+        text.add("{markup_line(added[number] else panic("an accepted cost has its markups"))}\n")
+      }
       (none, some(at)) => text.add(
         "{pool.name}: rejected, because of the {title(found[at].fault)} at line {found[at].line}\n\n"
       )
@@ -60,6 +65,11 @@ fn landing_table(plan: Plan, landing: Landing) -> Text {
 
 fn table_row(label: Str, share: Fraction, billed: Fraction) -> List<Text> {
   ["  {label}", share.percent_text(), billed.percent_text(), share.exact_text()]
+}
+
+fn markup_line(markup: Markup) -> Text {
+  if markup.on_markups.is_zero() { return "" }
+  "  markups add {markup.on_cost.percent_text()} on the cost, and {markup.on_markups.percent_text()} on other markups\n"
 }
 
 table title(fault: Fault) -> Str {
