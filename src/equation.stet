@@ -179,6 +179,9 @@ pub fn Equation.isolated(take self) -> Equation {
 
 pub fn Equation.position_of(self, account: Account) -> Size? {
   claim if result is some(at) { at < @terms.size and @terms[at].account == account }
+  claim if result is none {
+    every term in @terms { term.account != account }
+  }
 
   at = @terms.partition_point(term => term.account < account)
   if at < @terms.size and @terms[at].account == account { at } else { none }
@@ -186,6 +189,12 @@ pub fn Equation.position_of(self, account: Account) -> Size? {
 
 // How much of each unit goes to this account.
 pub fn Equation.share_of(self, account: Account) -> Fraction {
+  claim every term in @terms {
+    if term.account == account {
+      result.numerator.value() * @whole.value() == term.parts.value() * result.denominator.value()
+    }
+  }
+
   at = @position_of(account) else return Fraction.of(0)
   Fraction(@terms[at].parts, @whole)
 }
