@@ -59,7 +59,7 @@ fn circle_fault(plan: Plan, circle: Circle, runaway_at: Map<Account, Runaway>) -
 }
 
 // Returns every circle, sound or not, in the order of their first rules.
-pub fn circles(plan: Plan) -> List<Circle> {
+fn circles(plan: Plan) -> List<Circle> {
   components = charges_between_pools(plan).strongly_connected_components()
   var found = List<Circle>()
   for label, members in components.to_lists() {

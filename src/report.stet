@@ -41,7 +41,7 @@ pub fn check(plan: Plan, file: Str) -> Report {
   }
 
   accepted = allocated.costs.count(cost => cost is not none)
-  text.add("{accepted} of {plan.pools.size.with_noun("cost", "costs")} accepted, ")
+  text.add("{accepted.with_commas()} of {plan.pools.size.with_noun("cost", "costs")} accepted, ")
   text.add("{found.size.with_noun("error", "errors")}, ")
   text.add("{warned.size.with_noun("warning", "warnings")}\n")
   Report { text, is_accepted: accepted == plan.pools.size }

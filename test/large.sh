@@ -1,0 +1,49 @@
+#!/bin/sh
+# Runs large groups through the built program, $PROGRAM, and checks answers that are known by hand.
+set -eu
+
+expect_line() {
+  grep -q -- "$1" out || { echo "expected '$1', but the report ends: $(tail -n 1 out)"; exit 1; }
+}
+
+# A chain of 50,000 pools, which mustn't need a deep stack or a square matrix.
+awk 'BEGIN {
+  print "company UK\npool P50000\nrule last: 100% of P50000 to UK plus 5%"
+  for (i = 1; i < 50000; i++) print "pool P" i "\nrule r" i ": 100% of P" i " to P" i + 1
+}' > chain
+"$PROGRAM" chain > out
+expect_line '^50,000 of 50,000 costs accepted, 0 errors, 0 warnings$'
+[ "$(grep -c '^  UK  *100.0000%  *105.0000%  1$' out)" = 50000 ]
+
+# The same, closed into a circle with no exit. All of its rules are named.
+sed 's/to UK plus 5%/to P1/' chain > trap
+code=0
+"$PROGRAM" trap > out || code=$?
+[ "$code" = 1 ]
+expect_line '^0 of 50,000 costs accepted, 1 error, 0 warnings$'
+[ "$(grep -c '^  line ' out)" = 50000 ]
+
+# 50 pools that each charge 1% to all 50, and half to a company of their own. Each pool is then
+# passed 1/50 of a unit in all, so its own company bears 1/2 + 1/100 of its cost.
+all_to_all() {
+  awk -v markup="$1" 'BEGIN {
+    for (i = 1; i <= 50; i++) {
+      print "pool P" i "\ncompany C" i "\nrule out" i ": 50% of P" i " to C" i
+      for (j = 1; j <= 50; j++) print "rule r" i "-" j ": 1% of P" i " to P" j " plus " markup
+    }
+  }' > circle
+}
+
+all_to_all 99.9999999999999999999%
+"$PROGRAM" circle > out
+expect_line '^50 of 50 costs accepted'
+[ "$(grep -c '  51/100$' out)" = 50 ]
+[ "$(grep -c '  1/100$' out)" = 2450 ]
+
+# With the markup larger by too little for a float to hold, everything comes back.
+all_to_all 100%
+code=0
+"$PROGRAM" circle > out || code=$?
+[ "$code" = 1 ]
+expect_line 'error: runaway circle'
+expect_line '^0 of 50 costs accepted, 1 error'
