@@ -58,7 +58,6 @@ pub fn allocate(plan: Plan) -> Allocation {
     }
 
     if at_cost.landings[pool] is some(bare) and with_markups.landings[pool] is some(billed) {
-      prove follows(bare, balanced) and follows(billed, marked_up)
       proof adds_up_to_one(bare, balanced, plan)
       proof agrees_with_solutions(bare, balanced, plan, :at_cost)
       proof agrees_with_solutions(billed, marked_up, plan, :with_markups)
@@ -115,13 +114,6 @@ fn balanced_equations(plan: Plan) -> List<Equation?> {
 
   var system = List<Equation?>()
   for number, pool in plan.pools {
-    invariant system.size == number
-    invariant every done in 0..number {
-      if system[done] is some(row) {
-        stands_for(row, plan, done, :at_cost) and shares_total_one(plan.pools[done].rules)
-      }
-    }
-
     row = Equation.of(number, pool.rules, :at_cost)
     proof balance_carries_over(row, plan, number)
     system.push(if row.total_parts().compare(row.whole) == 0 { row } else { none })
@@ -138,14 +130,7 @@ fn marked_up_equations(plan: Plan) -> List<Equation?> {
   }
 
   var system = List<Equation?>()
-  for number, pool in plan.pools {
-    invariant system.size == number
-    invariant every done in 0..number {
-      if system[done] is some(row) { stands_for(row, plan, done, :with_markups) }
-    }
-
-    system.push(Equation.of(number, pool.rules, :with_markups))
-  }
+  for number, pool in plan.pools { system.push(Equation.of(number, pool.rules, :with_markups)) }
 
   system
 }

@@ -99,15 +99,6 @@ pub fn Equation.of(pool: Account, rules: [Rule], basis: Basis) -> Equation {
       (worth(terms, values) + parts.value() * values.at(rule.to))
           * passed_on(rules[..at + 1], basis, values).below
         == passed_on(rules[..at + 1], basis, values).above * whole.value()
-    } by {
-      adding_a_rule(
-        passed_on(rules[..at], basis, values),
-        rate(rule, basis),
-        values.at(rule.to),
-        worth(terms, values),
-        parts.value(),
-        whole.value(),
-      )
     }
 
     // A rule for 0% carries nothing, so it mustn't tie its pool to its recipient.
@@ -303,8 +294,6 @@ fn divided(terms: [Term], divisor: Nat) -> List<Term> {
 
   var quotients = List<Term>()
   for at, term in terms {
-    invariant quotients.size == at
-    invariant every i in 0..at { quotients[i].account == terms[i].account }
     invariant every values: Values {
       divisor.value() * worth(quotients, values) == worth(terms[..at], values)
     }
@@ -313,23 +302,6 @@ fn divided(terms: [Term], divisor: Nat) -> List<Term> {
   }
 
   quotients
-}
-
-proof fn adding_a_rule(
-  before: Ratio,
-  added: Ratio,
-  value: Int,
-  so_far: Int,
-  parts: Int,
-  whole: Int,
-) {
-  require so_far * before.below == before.above * whole
-  require parts * added.below == added.above * whole
-  claim (so_far + parts * value) * (before.below * added.below)
-    == (before.above * added.below + added.above * value * before.below) * whole
-
-  multiply_both_sides(so_far * before.below, before.above * whole, added.below)
-  multiply_both_sides(parts * added.below, added.above * whole, value * before.below)
 }
 
 proof fn equal_ratios_compare_alike(ratio: Ratio, parts: Int, whole: Int, value: Int) {

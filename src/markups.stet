@@ -13,8 +13,6 @@ pub data Markup { on_cost: Fraction, on_markups: Fraction }
 pub fn split(plan: Plan, costs: [Landing?]) -> List<Markup?> {
   var system = List<Equation?>()
   for number, pool in plan.pools {
-    invariant system.size == number and solver.is_numbered(system)
-
     rules = markups_on_cost(plan, pool.rules)
     system.push(if costs[number] is none { none } else { Equation.of(number, rules, :at_cost) })
   }

@@ -48,7 +48,6 @@ pub fn solve(system: [Equation?]) -> Solution {
   var landings = List<Equation?>.filled(system.size, none)
   var runaways = List<Runaway>()
   for members in solving_order(system) {
-    invariant rows.size == system.size and landings.size == system.size
     invariant is_numbered(rows) and is_numbered(landings)
     invariant every pool in 0..system.size {
       if landings[pool] is some(row) {
@@ -110,11 +109,6 @@ fn break_circle(edit rows: List<Equation?>, members: [Int]) {
   }
 
   for at, pool in members {
-    invariant rows.size == old rows.size and is_numbered(rows)
-    invariant every values: Values {
-      if all_covered(old rows, values) { all_covered(rows, values) }
-    }
-
     row = rows[pool] else continue
     pivot = row.isolated() catch e { fail Runaway { pool, returned: e.returned } }
     eliminate(edit rows, members[at + 1..], pivot)
@@ -131,11 +125,6 @@ fn eliminate(edit rows: List<Equation?>, pools: [Int], pivot: Equation) {
   }
 
   for pool in pools {
-    invariant rows.size == old rows.size and is_numbered(rows)
-    invariant every values: Values {
-      if all_covered(old rows, values) and pivot.is_covered(values) { all_covered(rows, values) }
-    }
-
     if rows[pool] is some(row) and row.position_of(pivot.pool) is some(at) {
       rows[pool] = row.substituted(at, pivot)
     }
@@ -159,11 +148,6 @@ fn resolved(row: Equation, landings: [Equation?]) -> Equation? {
 
   // The terms are in order, so any pools come first.
   while landing.terms.size > 0 and landing.terms[0].account < landings.size {
-    invariant landing.pool == row.pool
-    invariant every values: Values {
-      if row.is_covered(values) and all_covered(landings, values) { landing.is_covered(values) }
-    }
-
     landing = landing.substituted(0, try landings[landing.terms[0].account])
   }
 

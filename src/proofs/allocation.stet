@@ -47,8 +47,6 @@ spec fn negated(values: Values) -> Values {
 // negation.
 proof fn covered_both_ways(row: Equation, values: Values) {
   claim gives(row, row.pool, values) == (row.is_covered(values) and row.is_covered(negated(values)))
-
-  prove worth(row.terms, negated(values)) == -worth(row.terms, values)
 }
 
 proof fn passed_on_negates(rules: [Rule], basis: Basis, values: Values) {
@@ -62,7 +60,6 @@ proof fn equality_carries_over(row: Equation, plan: Plan, pool: Int, basis: Basi
   require stands_for(row, plan, pool, basis)
   claim gives(row, pool, values) == rules_give(pool, plan.pools[pool].rules, basis, values)
 
-  covered_both_ways(row, values)
   passed_on_negates(plan.pools[pool].rules, basis, values)
 }
 
@@ -72,7 +69,6 @@ proof fn balance_carries_over(row: Equation, plan: Plan, pool: Int) {
     == shares_total_one(plan.pools[pool].rules)
 
   equality_carries_over(row, plan, pool, :at_cost, all_ones())
-  prove worth(row.terms, all_ones()) == row.terms.sum(term => term.parts.value())
 }
 
 proof fn equality_follows(
@@ -99,10 +95,6 @@ proof fn equality_follows(
       covered_both_ways(member, values)
     }
   }
-
-  prove all_covered(system, values) and all_covered(system, negated(values))
-
-  covered_both_ways(row, values)
 }
 
 proof fn agrees_with_solutions(row: Equation, system: [Equation?], plan: Plan, basis: Basis) {
@@ -124,7 +116,6 @@ proof fn adds_up_to_one(row: Equation, system: [Equation?], plan: Plan) {
   claim row.terms.sum(term => term.parts.value()) == row.whole.value()
 
   equality_follows(row, system, plan, :at_cost, all_ones())
-  prove worth(row.terms, all_ones()) == row.terms.sum(term => term.parts.value())
 }
 
 // A solved pool passes everything to companies, which are worth 0 here.
@@ -134,7 +125,6 @@ proof fn drains(row: Equation, system: [Equation?], plan: Plan) {
   claim every values: Values {
     if never_drains(plan, values) { values.at(row.pool) <= 0 }
   } by {
-    prove all_covered(system, values)
     prove worth(row.terms, values) == 0
   }
 }
