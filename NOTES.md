@@ -19,3 +19,22 @@
    settling, is never accepted, and the circle's rules are named.
 5. A cost that can reach none of those is always accepted, whatever is wrong elsewhere.
 6. Every markup that's applied on top of a markup is pointed out.
+
+## Other rules
+- A rule for 0% is allowed and carries nothing: it's no exit from a circle, and no member of one.
+- A negative share or markup is refused, and so is a bare number such as `20`, or a decimal comma.
+- Names are compared exactly, including case. A pool and a company can't share one, nor can two rules.
+- A name that isn't declared, or a rule that charges out of a company, is a mistake in the file, and
+  gives no verdict. So is a file with no pools, or a control character in a name.
+- Malformed lines are all reported together. Undeclared names are reported once there are none.
+- A pool with no rules leaks 100%. A pool may charge itself, which is a circle of one.
+- A circle is all the pools that can reach each other, and its members are all the rules between
+  them, even if a smaller loop inside it is what runs away.
+- A circle with no exit isn't also called a runaway. One that runs away because of a double charge
+  is reported as both.
+- A rejected cost names one error: the first that's reported for its own pool, or else the first in
+  the file that it reaches.
+- A warning of a markup on a markup names the last markup on each route into the pool.
+- Warnings don't change the exit code.
+- Percentages in the tables have four decimal places, and a half rounds up. A pool's total in an
+  error is never rounded.
