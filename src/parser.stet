@@ -4,6 +4,7 @@
 //     pool IT, HR
 //     rule it-hr: 20% of IT to HR plus 5%
 import scan
+import unicode
 import ./fraction { Fraction }
 import ./plan { Account, Plan, Pool, Rule }
 
@@ -108,12 +109,24 @@ fn look_up(accounts: Map<Text, Account>, name: Str) -> Account {
 }
 
 fn tokenize(line: Str) -> List<Token> {
+  // Editors disagree on whether such a line is one or two, so a comment could hide a rule.
+  if unicode.trim(line).char_list().first_where(may_break_line) is some(c) {
+    fail BadLine {
+      message: "this line has U+{Int(c).hex(4).upper_ascii()} in it, which some editors show as a line break",
+    }
+  }
+
   var scanner = scan.new(line), tokens = List<Token>()
   loop {
     _ = scanner.eat_chars_while(c => c.is_space())
     if scanner.is_at_end() or scanner.eat("#") { return tokens }
     tokens.push(next_token(edit scanner))
   }
+}
+
+// Unicode's line breaks, apart from LF.
+fn may_break_line(c: Char) -> Bool {
+  c is '\r' | '\u{b}' | '\u{c}' | '\u{85}' | '\u{2028}' | '\u{2029}'
 }
 
 fn next_token(edit scanner: scan.Scanner) -> Token {

@@ -41,6 +41,31 @@ test "a byte-order mark, CR LF and spaces from a word processor are accepted" {
   expect parse("\u{feff}pool\u{a0}Zürich\r\ncompany\tUK\r\n") == parse("pool Zürich\ncompany UK")
 }
 
+const line_breaks: List<(Text, Text)> = [
+  ("\r", "000D"),
+  ("\u{b}", "000B"),
+  ("\u{c}", "000C"),
+  ("\u{85}", "0085"),
+  ("\u{2028}", "2028"),
+  ("\u{2029}", "2029"),
+]
+
+test "a line that an editor may show as two is refused" {
+  (mark, code) = each(line_breaks)
+  line = each(
+    "rule a: 100% of A to B # x{mark}rule b: 50% of A to B",
+    "# x{mark}rule b: 50% of A to B",
+    "rule a: 100% of A to B{mark}plus 5%",
+  )
+  expect mistakes_in("pool A\ncompany B\n{line}\n")
+    == ["3: this line has U+{code} in it, which some editors show as a line break"]
+}
+
+test "a stray break at either end of a line hides nothing, and is accepted" {
+  (mark, _) = each(line_breaks)
+  expect parse("{mark}pool A # x{mark}\r\n{mark}\ncompany B{mark}") == parse("pool A\n\ncompany B")
+}
+
 test "a keyword can be a name" {
   expect mistakes_in("pool of\ncompany plus\nrule rule: 100% of of to plus plus 1%") == []
 }
