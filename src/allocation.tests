@@ -1,5 +1,5 @@
 import ./fraction { Fraction }
-import ./model { Model, company_count, pool_count }
+import ./model { Model, many_plans }
 import ./parser
 import ./samples { plan_with }
 
@@ -42,7 +42,7 @@ fn expect_to_match(group: Model) {
   for pool, cost in allocate(parser.parse(group.source())).costs {
     expect (cost is not none) == group.accepts(pool)
     landing = cost else continue
-    for company in pool_count..pool_count + company_count {
+    for company in group.companies() {
       for (row, has_markups) in [(landing.at_cost, false), (landing.with_markups, true)] {
         (above, below) = group.final_share(pool, company, has_markups)
         expect row.share_of(company) == Fraction.of(u64(above), u64(below))
@@ -53,13 +53,8 @@ fn expect_to_match(group: Model) {
 
 test "verdicts and figures match the model's" (seed: u64) { expect_to_match(Model(seed)) }
 
-test "they match on 2,000 plans, in which both verdicts are common" {
-  var accepted_count = 0
-  for seed in 0..2000 {
-    group = Model(u64(seed))
-    expect_to_match(group)
-    if group.accepts(0) { accepted_count += 1 }
-  }
-
-  expect 400 < accepted_count < 1600
+test "they match on thousands of plans, in which both verdicts are common" {
+  plans = many_plans()
+  for group in plans { expect_to_match(group) }
+  expect plans.size / 5 < plans.count(group => group.accepts(0)) < plans.size * 4 / 5
 }

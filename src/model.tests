@@ -2,15 +2,44 @@
 // and solves the equations by determinants.
 import random
 
-pub const pool_count = 5
-pub const company_count = 2
+// Any more, and a determinant could overflow.
+const max_pools = 6
+const max_companies = 4
 
 // A charge's share is `weight` out of its pool's whole.
 pub data Charge { from: Int, to: Int, weight: Int, markup_percent: Int }
-pub data Model { charges: List<Charge>, wholes: List<Int> }
+pub data Model { charges: List<Charge>, wholes: List<Int>, company_count: Int }
+
+// The pools are accounts from 0, and the companies follow them.
+pub fn Model.pool_count(self) -> Int { @wholes.size }
+
+pub fn Model.companies(self) -> List<Int> {
+  List.filled_by(@company_count, number => @pool_count() + number)
+}
+
+// A plan of any size, from one pool and no companies up.
+pub fn Model.new(seed: u64) -> Model {
+  var rng = random.new(seed)
+  pool_count = 1 + rng.below(max_pools)
+  Model.of_size(seed +% 1, pool_count, rng.below(max_companies + 1))
+}
+
+// 2,000 plans of a size at which every kind of fault is common, and 100 of each size.
+pub fn many_plans() -> List<Model> {
+  var plans = List.filled_by(2000, seed => Model.of_size(u64(seed), 5, 2))
+  for pool_count in 1..=max_pools {
+    for company_count in 0..=max_companies {
+      for _ in 0..100 {
+        plans.push(Model.of_size(u64(plans.size), pool_count, company_count))
+      }
+    }
+  }
+
+  plans
+}
 
 // Most pools balance. The markups are large and round, so that some circles return exactly 100%.
-pub fn Model.new(seed: u64) -> Model {
+fn Model.of_size(seed: u64, pool_count: Int, company_count: Int) -> Model {
   var rng = random.new(seed), charges = List<Charge>(), wholes = List<Int>()
   for from in 0..pool_count {
     var total = 0
@@ -36,25 +65,30 @@ pub fn Model.new(seed: u64) -> Model {
     wholes.push(max(total + skew, 1))
   }
 
-  Model { charges, wholes }
+  Model { charges, wholes, company_count }
+}
+
+pub fn Model.name_of(self, account: Int) -> Text {
+  if account < @pool_count() { "P{account}" } else { "C{account - @pool_count()}" }
 }
 
 // Each rule is named after its charge's position, and is on the next line after that.
 pub fn Model.source(self) -> Text {
-  names = ["A", "B", "C", "D", "E", "X", "Y"]
   var text = ""
   for number, charge in @charges {
-    text.add("rule {number}: {charge.weight}/{@wholes[charge.from]} of {names[charge.from]}")
-    text.add(" to {names[charge.to]} plus {charge.markup_percent}%\n")
+    text.add("rule {number}: {charge.weight}/{@wholes[charge.from]} of {@name_of(charge.from)}")
+    text.add(" to {@name_of(charge.to)} plus {charge.markup_percent}%\n")
   }
 
-  "{text}pool A, B, C, D, E\ncompany X, Y\n"
+  for pool in 0..@pool_count() { text.add("pool {@name_of(pool)}\n") }
+  for company in @companies() { text.add("company {@name_of(company)}\n") }
+  text
 }
 
 // The accounts that money in `start` can get to, including that one.
 pub fn Model.reached_from(self, start: Int) -> List<Int> {
   var reached: List<Int> = [start]
-  for _ in 0..pool_count {
+  for _ in 0..@pool_count() {
     for charge in @charges {
       if charge.weight > 0 and reached.has(charge.from) { _ = reached.push_unique(charge.to) }
     }
@@ -64,7 +98,7 @@ pub fn Model.reached_from(self, start: Int) -> List<Int> {
 }
 
 pub fn Model.pools_reached_from(self, start: Int) -> List<Int> {
-  @reached_from(start).filter(account => account < pool_count)
+  @reached_from(start).filter(account => account < @pool_count())
 }
 
 // Below 0 for a leak, and above it for a double charge.
@@ -74,7 +108,7 @@ pub fn Model.excess(self, pool: Int) -> Int {
 
 pub fn Model.accepts(self, pool: Int) -> Bool {
   pools = @pools_reached_from(pool)
-  pools.all(other => @excess(other) == 0 and @reached_from(other).any(to => to >= pool_count))
+  pools.all(other => @excess(other) == 0 and @reached_from(other).any(to => to >= @pool_count()))
     and @settles(pools)
 }
 

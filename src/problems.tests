@@ -1,5 +1,5 @@
 import ./allocation
-import ./model { Model, pool_count }
+import ./model { Model, many_plans }
 import ./parser
 import ./samples { plan_with }
 
@@ -59,7 +59,7 @@ test "a pool's own problem is named before one that it reaches" {
 // Written as `Problem.written` writes them, in no particular order.
 fn expected_problems(group: Model) -> List<Text> {
   var expected = List<Text>()
-  for pool in 0..pool_count {
+  for pool in 0..group.pool_count() {
     total = Fraction.of(u64(group.wholes[pool] + group.excess(pool)), u64(group.wholes[pool]))
     if group.excess(pool) < 0 { expected.push("leak {pool} {total.exact_text()}") }
     if group.excess(pool) > 0 { expected.push("double {pool} {total.exact_text()}") }
@@ -85,8 +85,7 @@ fn expected_problems(group: Model) -> List<Text> {
 
 test "the problems are the model's, and each rejected cost reaches the one that's blamed" {
   var kinds = Set<Text>()
-  for seed in 0..2000 {
-    group = Model(u64(seed))
+  for group in many_plans() {
     plan = parser.parse(group.source())
     found = problems_of(plan)
     expect found.map(problem => problem.written()).sorted() == expected_problems(group).sorted()

@@ -1,14 +1,18 @@
-import ./model { Model }
+import ./model { Model, many_plans }
 import ./parser
 import ./samples { plan_with }
 
 fn names_of(rules: [Rule]) -> Text { rules.map(rule => rule.name).join(" ") }
 
-fn warnings_in(rules: [Str]) -> List<Text> {
-  find(plan_with(rules)).map(warning => match warning {
+fn Warning.written(self) -> Text {
+  match self {
     :stacked_markups(above, beneath) => "{names_of(above)} on {names_of(beneath)}"
     :repeated_charge(repeats) => "repeated {names_of(repeats)}"
-  })
+  }
+}
+
+fn warnings_in(rules: [Str]) -> List<Text> {
+  find(plan_with(rules)).map(warning => warning.written())
 }
 
 test "a markup is followed through pools that charge at cost" {
@@ -52,5 +56,51 @@ test "a rule is named exactly when its markup can fall on another" (seed: u64) {
     is_stacked = marked_up.has(charge)
       and marked_up.any(earlier => group.reached_from(earlier.to).has(charge.from))
     expect named.has("{number}") == is_stacked
+  }
+}
+
+// Whether money in `start` can get to `pool` by rules that add no markup.
+fn reaches_at_cost(group: Model, start: Int, pool: Int) -> Bool {
+  Model {
+    ..group,
+    charges: group.charges.filter(charge => charge.markup_percent == 0),
+  }.reached_from(start).has(pool)
+}
+
+fn charge_names(group: Model, is_named: fn(model.Charge) -> Bool) -> List<Text> {
+  var names = List<Text>()
+  for number, charge in group.charges {
+    if charge.weight > 0 and is_named(charge) { names.push("{number}") }
+  }
+
+  names
+}
+
+// Written as `Warning.written` writes them, in no particular order.
+fn expected_warnings(group: Model) -> List<Text> {
+  var expected = List<Text>()
+  for pool in 0..group.pool_count() {
+    above = charge_names(group, charge => charge.markup_percent > 0 and charge.from == pool)
+    beneath = charge_names(
+      group,
+      charge => charge.markup_percent > 0 and reaches_at_cost(group, charge.to, pool),
+    )
+    if above.size > 0 and beneath.size > 0 {
+      expected.push("{above.join(" ")} on {beneath.join(" ")}")
+    }
+
+    for to in 0..group.pool_count() + group.company_count {
+      repeats = charge_names(group, charge => charge.from == pool and charge.to == to)
+      if repeats.size > 1 { expected.push("repeated {repeats.join(" ")}") }
+    }
+  }
+
+  expected
+}
+
+test "the warnings are the model's, with no rule left out of one" {
+  for group in many_plans() {
+    found = find(parser.parse(group.source())).map(warning => warning.written())
+    expect found.sorted() == expected_warnings(group).sorted()
   }
 }
