@@ -40,3 +40,5 @@
 - Warnings don't change the exit code.
 - Percentages in the tables have four decimal places, and a half rounds up. A pool's total in an
   error is never rounded.
+- A runaway circle's "at least N%" is a part of what enters the pool that it names, and is rounded
+  down. More may come back by routes that it leaves out.

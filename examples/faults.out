@@ -31,7 +31,7 @@ faults.rules:18: error: circle with no exit: nothing that enters Treasury, Tax i
   line 18, rule treasury-tax: 100% of Treasury to Tax
   line 19, rule tax-treasury: 100% of Tax to Treasury
 
-faults.rules:24: error: runaway circle: charges never settle in Research, Patents, as at least 110.8080% of what Patents charges out comes back to it
+faults.rules:24: error: runaway circle: charges never settle in Research, Patents, as at least 110.8080% of what enters Patents comes back to it
   line 24, rule research-patents: 100% of Research to Patents plus 8%
   line 25, rule patents-research: 95% of Patents to Research plus 8%
 

@@ -25,7 +25,7 @@ pub type Equation {
   // No account appears twice.
   claim is_in_order(@terms)
 
-// At least as much comes back to a pool as it charged out. `returned` is the amount for each unit.
+// At least as much comes back to a pool as entered it. `returned` is the amount for each unit.
 pub data Unsettled { returned: Fraction }
 
 // A value for each account. Those past the end of the list have the value `others`.

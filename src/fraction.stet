@@ -77,9 +77,12 @@ pub fn Fraction.exact_text(self) -> Text {
 
 const percent_places = 4
 
+// The nearest figure, with a half rounded up, or for a lower bound, the one below.
+pub type Rounding = nearest | down
+
 // A percentage with four decimal places, after a ~ if it had to be rounded.
-pub fn Fraction.percent_text(self) -> Text {
-  (digits, is_exact) = @rounded_percent(percent_places)
+pub fn Fraction.percent_text(self, rounding: Rounding = :nearest) -> Text {
+  (digits, is_exact) = @rounded_percent(percent_places, rounding)
   if is_exact { "{digits}%" } else { "~{digits}%" }
 }
 
@@ -87,15 +90,15 @@ pub fn Fraction.percent_text(self) -> Text {
 // fraction. Messages use this, since rounding could make a leaking pool's total look like 100%.
 pub fn Fraction.rate_text(self) -> Text {
   // If the decimals end at all, they end within as many places as the denominator has bits.
-  (digits, is_exact) = @rounded_percent(@denominator.bit_length())
+  (digits, is_exact) = @rounded_percent(@denominator.bit_length(), :down)
   if is_exact { "{digits.without_trailing_zeros()}%" } else { @exact_text() }
 }
 
-// The digits of the percentage, with a half rounded up, and whether they're exact.
-fn Fraction.rounded_percent(self, places: Size) -> (Text, Bool) {
+// The digits of the percentage, and whether they're exact.
+fn Fraction.rounded_percent(self, places: Size, rounding: Rounding) -> (Text, Bool) {
   scaled = @numerator.mul(power_of_ten(places + 2))
   division = scaled.div_rem(@denominator) else panic("a denominator is never zero")
-  rounds_up = division.remainder.shl(1).compare(@denominator) >= 0
+  rounds_up = rounding is :nearest and division.remainder.shl(1).compare(@denominator) >= 0
   rounded = if rounds_up { division.quotient.add(Nat.from_u64(1)) } else { division.quotient }
   digits = rounded.decimal().pad_start(places + 1, '0')
   point = digits.size - places

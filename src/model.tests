@@ -101,6 +101,11 @@ pub fn Model.pools_reached_from(self, start: Int) -> List<Int> {
   @reached_from(start).filter(account => account < @pool_count())
 }
 
+// The pools that this one can reach and be reached from, including itself.
+pub fn Model.circle_of(self, pool: Int) -> List<Int> {
+  @pools_reached_from(pool).filter(other => @reached_from(other).has(pool))
+}
+
 // Below 0 for a leak, and above it for a double charge.
 pub fn Model.excess(self, pool: Int) -> Int {
   @charges.filter(charge => charge.from == pool).sum(charge => charge.weight) - @wholes[pool]
@@ -147,6 +152,15 @@ pub fn Model.markup_on_cost(self, pool: Int) -> (Int, Int) {
   }
 
   (determinant(replaced), determinant(matrix))
+}
+
+// How much of a unit that enters `pool` comes back to it, by every route, in the same form.
+// It's none if there's no limit to that, because the rest of the circle runs away by itself.
+pub fn Model.returned_to(self, pool: Int) -> (Int, Int)? {
+  others = @circle_of(pool).filter(other => other != pool)
+  if not @settles(others) { return none }
+  below = 20 * @wholes[pool] * determinant(@matrix(others, true))
+  (below - determinant(@matrix(@circle_of(pool), true)), below)
 }
 
 pub fn Model.passes_two_markups(self, pool: Int) -> Bool {

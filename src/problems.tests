@@ -64,7 +64,7 @@ fn expected_problems(group: Model) -> List<Text> {
     if group.excess(pool) < 0 { expected.push("leak {pool} {total.exact_text()}") }
     if group.excess(pool) > 0 { expected.push("double {pool} {total.exact_text()}") }
 
-    members = group.pools_reached_from(pool).filter(other => group.reached_from(other).has(pool))
+    members = group.circle_of(pool)
     var names = List<Text>()
     for number, charge in group.charges {
       if charge.weight > 0 and members.has(charge.from) and members.has(charge.to) {

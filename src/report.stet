@@ -98,7 +98,7 @@ fn explain(plan: Plan, problem: Problem) -> Text {
       "nothing that enters {member_names(plan, circle)} is ever charged to a company\n"
         + rule_list(plan, circle.rules)
     :runaway(circle, runaway) => {
-      returned = "at least {runaway.returned.percent_text()} of what {plan.name_of(runaway.pool)} charges out"
+      returned = "at least {runaway.returned.percent_text(:down)} of what enters {plan.name_of(runaway.pool)}"
       "charges never settle in {member_names(plan, circle)}, as {returned} comes back to it\n"
         + rule_list(plan, circle.rules)
     }

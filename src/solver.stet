@@ -7,7 +7,7 @@ import ./equation { Equation, Values }
 import ./fraction { Fraction }
 import ./plan { Account }
 
-// For each unit that `pool` charges out, at least `returned` comes back to it, which is 1 or more.
+// For each unit that enters `pool`, at least `returned` comes back to it, which is 1 or more.
 pub data Runaway { pool: Account, returned: Fraction }
 
 // `landings` has each pool's equation in terms of companies alone. `runaways` has a pool from each
