@@ -28,3 +28,14 @@ pub fn Plan.is_pool(self, account: Account) -> Bool { account < @pools.size }
 pub fn Plan.name_of(self, account: Account) -> Str {
   if @is_pool(account) { @pools[account].name } else { @companies[account - @pools.size] }
 }
+
+// A set of accounts, for claims. Those past the end of the list are in it if `others` is true.
+pub spec data Region { listed: List<Bool>, others: Bool }
+
+pub spec fn Region.has(self, account: Int) -> Bool { @listed.get(account) else @others }
+
+pub spec fn Region.complement(self) -> Region {
+  claim every account: Int { result.has(account) != @has(account) }
+
+  Region { listed: @listed.map(flag => not flag), others: not @others }
+}

@@ -2,7 +2,7 @@
 //
 // A system has an item for each pool. It's none for a pool that's left out, and any pool that can
 // reach such a one has no solution either.
-import graph
+import ./circles
 import ./equation { Equation, Values }
 import ./fraction { Fraction }
 import ./plan { Account }
@@ -47,7 +47,7 @@ pub fn solve(system: [Equation?]) -> Solution {
   var rows = copy system
   var landings = List<Equation?>.filled(system.size, none)
   var runaways = List<Runaway>()
-  for members in solving_order(system) {
+  for members in circles.find(links_of(system)).members {
     invariant is_numbered(rows) and is_numbered(landings)
     invariant every pool in 0..system.size {
       if landings[pool] is some(row) {
@@ -85,23 +85,17 @@ pub fn solve(system: [Equation?]) -> Solution {
   Solution { landings, runaways }
 }
 
-// Groups the pools that can all reach each other. A group comes after those that it charges.
-fn solving_order(system: [Equation?]) -> List<List<Int>> {
-  charges = graph.Graph.of(system, (edges, item) => if item is some(row) {
-    for term in row.terms {
-      if term.account < system.size { edges.add(term.account) }
-    }
+// For each pool, the pools that its equation names.
+fn links_of(system: [Equation?]) -> List<List<Account>> {
+  system.map(item => {
+    row = item else return []
+    row.terms.map(term => term.account).filter(account => account < system.size)
   })
-
-  // A hub goes last. Eliminating it first would tie each of its pools to all the others.
-  charges.strongly_connected_components()
-    .to_lists()
-    .map(members => members.sorted_by(pool => (charges.successors(pool).size, pool)))
 }
 
 // Rewrites a group's equations so that each names only later members, and accounts outside it.
 // With no negative rates, a circle settles exactly when each member in turn can be isolated.
-fn break_circle(edit rows: List<Equation?>, members: [Int]) {
+fn break_circle(edit rows: List<Equation?>, members: [Account]) {
   proved require is_numbered(rows)
   claim rows.size == old rows.size and is_numbered(rows)
   claim every values: Values {
@@ -117,7 +111,7 @@ fn break_circle(edit rows: List<Equation?>, members: [Int]) {
 }
 
 // Takes the pivot's pool out of these pools' equations.
-fn eliminate(edit rows: List<Equation?>, pools: [Int], pivot: Equation) {
+fn eliminate(edit rows: List<Equation?>, pools: [Account], pivot: Equation) {
   proved require is_numbered(rows)
   claim rows.size == old rows.size and is_numbered(rows)
   claim every values: Values {
