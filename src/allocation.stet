@@ -1,8 +1,8 @@
 // Decides which costs are accepted, and works out where one unit of each finally lands.
 part proofs/allocation
 
-import ./equation { Basis, Equation, Term, Values, passed_on, rules_cover, worth }
-import ./plan { Account, Plan, Pool, Rule }
+import ./equation { Basis, Equation, Term, Values, mentions, passed_on, rules_cover, worth }
+import ./plan { Account, Plan, Pool, Rule, charges }
 import ./solver { Runaway, all_covered, is_numbered, names_no_pool }
 
 // Where one unit of a pool's own cost finally lands.
@@ -38,6 +38,16 @@ pub fn allocate(plan: Plan) -> Allocation {
     cost is none or shares_total_one(plan.pools[pool].rules)
   }
 
+  // Nor is a cost that can reach a rejected pool, so faults can't cancel out.
+  claim charges_only_accepted(plan, result.costs)
+  claim every route: List<Account> {
+    if is_route(plan, route) and result.costs[route[0]] is not none {
+      every pool in route {
+        result.costs[pool] is not none and shares_total_one(plan.pools[pool].rules)
+      }
+    }
+  }
+
   // No accepted cost is trapped, or inflated without end.
   claim every pool, cost in result.costs {
     every values: Values {
@@ -54,6 +64,11 @@ pub fn allocate(plan: Plan) -> Allocation {
   for pool in 0..plan.pools.size {
     invariant costs.size == pool
     invariant every done in 0..pool {
+      (costs[done] is none)
+        == (at_cost.landings[done] is none or with_markups.landings[done] is none)
+    }
+
+    invariant every done in 0..pool {
       if costs[done] is some(landing) { is_sound(landing, plan, done) }
     }
 
@@ -68,7 +83,23 @@ pub fn allocate(plan: Plan) -> Allocation {
     }
   }
 
+  proof acceptance_follows_routes(plan, costs)
   Allocation { costs, runaways: with_markups.runaways }
+}
+
+// One or more pools, each of which charges the next.
+pub spec fn is_route(plan: Plan, route: [Account]) -> Bool {
+  route.size > 0
+    and (every pool in route { pool < plan.pools.size })
+    and every at in 1..route.size { charges(plan.pools[route[at - 1]].rules, route[at]) }
+}
+
+pub spec fn charges_only_accepted(plan: Plan, costs: [Landing?]) -> Bool {
+  costs.size == plan.pools.size and every pool in 0..costs.size {
+    every to in 0..costs.size {
+      if costs[pool] is not none and charges(plan.pools[pool].rules, to) { costs[to] is not none }
+    }
+  }
 }
 
 pub spec fn shares_total_one(rules: [Rule]) -> Bool {

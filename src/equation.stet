@@ -9,7 +9,7 @@
 // the values (see allocation.stet).
 import big { Nat }
 import ./fraction { Fraction, divide_exactly }
-import ./plan { Account, Rule }
+import ./plan { Account, Rule, charges }
 
 // Whether the rules' markups are left aside or added.
 pub type Basis = at_cost | with_markups
@@ -39,6 +39,10 @@ pub spec fn worth(terms: [Term], values: Values) -> Int {
 
 pub spec fn Equation.is_covered(self, values: Values) -> Bool {
   @whole.value() * values.at(@pool) <= worth(@terms, values)
+}
+
+pub spec fn mentions(terms: [Term], account: Int) -> Bool {
+  any term in terms { term.account == account }
 }
 
 pub spec fn is_in_order(terms: [Term]) -> Bool {
@@ -80,6 +84,7 @@ pub spec fn rules_cover(pool: Int, rules: [Rule], basis: Basis, values: Values) 
 
 pub fn Equation.of(pool: Account, rules: [Rule], basis: Basis) -> Equation {
   claim result.pool == pool
+  claim every account: Account { mentions(result.terms, account) == charges(rules, account) }
   claim every values: Values {
     result.is_covered(values) == rules_cover(pool, rules, basis, values)
   }
@@ -87,6 +92,7 @@ pub fn Equation.of(pool: Account, rules: [Rule], basis: Basis) -> Equation {
   whole = common_denominator(rules, basis)
   var terms = List<Term>()
   for at, rule in rules {
+    invariant every account: Account { mentions(terms, account) == charges(rules[..at], account) }
     invariant every values: Values {
       worth(terms, values) * passed_on(rules[..at], basis, values).below
         == passed_on(rules[..at], basis, values).above * whole.value()
@@ -100,6 +106,9 @@ pub fn Equation.of(pool: Account, rules: [Rule], basis: Basis) -> Equation {
           * passed_on(rules[..at + 1], basis, values).below
         == passed_on(rules[..at + 1], basis, values).above * whole.value()
     }
+
+    prove (above.value() > 0) == (rule.share.numerator.value() > 0)
+    prove (parts.value() > 0) == (above.value() > 0)
 
     // A rule for 0% carries nothing, so it mustn't tie its pool to its recipient.
     if not parts.is_zero() { terms.push(Term { account: rule.to, parts }) }
@@ -124,6 +133,11 @@ pub fn Equation.of(pool: Account, rules: [Rule], basis: Basis) -> Equation {
 pub fn Equation.substituted(self, at: Size, other: Equation) -> Equation {
   require at < @terms.size and @terms[at].account == other.pool
   claim result.pool == @pool
+  claim every account: Account {
+    mentions(result.terms, account)
+      == (mentions(other.terms, account) or (mentions(@terms, account) and account != other.pool))
+  }
+
   claim every values: Values {
     if @is_covered(values) and other.is_covered(values) { result.is_covered(values) }
   }
@@ -156,6 +170,12 @@ pub fn Equation.substituted(self, at: Size, other: Equation) -> Equation {
 // end it's shared among the other terms in proportion. That's only true if it shrinks each time.
 pub fn Equation.isolated(take self) -> Equation {
   claim if succeeds { result.pool == old @pool }
+  claim every account: Account {
+    if succeeds {
+      mentions(result.terms, account) == (mentions(old @terms, account) and account != result.pool)
+    }
+  }
+
   claim every values: Values {
     if succeeds and (old self).is_covered(values) { result.is_covered(values) }
   }
@@ -229,6 +249,8 @@ fn common_denominator(rules: [Rule], basis: Basis) -> Nat {
 }
 
 fn scaled(terms: [Term], factor: Nat) -> List<Term> {
+  claim result.size == terms.size
+  claim every i in 0..terms.size { result[i].account == terms[i].account }
   claim every values: Values {
     worth(result, values) == factor.value() * worth(terms, values)
   }
@@ -248,12 +270,14 @@ fn scaled(terms: [Term], factor: Nat) -> List<Term> {
 // Sorts the terms, and adds together those for the same account.
 fn collected(take terms: List<Term>) -> List<Term> {
   claim is_in_order(result)
+  claim every account: Account { mentions(result, account) == mentions(old terms, account) }
   claim every values: Values { worth(result, values) == worth(old terms, values) }
 
   terms.sort_by(term => term.account)
   var sums = List<Term>()
   for at, term in terms {
     invariant is_in_order(sums)
+    invariant every account: Account { mentions(sums, account) == mentions(terms[..at], account) }
     invariant every sum in sums { at > 0 and sum.account <= terms[at - 1].account }
     invariant every values: Values { worth(sums, values) == worth(terms[..at], values) }
 
@@ -271,6 +295,10 @@ fn collected(take terms: List<Term>) -> List<Term> {
 fn in_lowest_terms(pool: Account, whole: Nat, take terms: List<Term>) -> Equation {
   proved require whole.value() > 0 and is_in_order(terms)
   claim result.pool == pool
+  claim every account: Account {
+    mentions(result.terms, account) == mentions(old terms, account)
+  }
+
   claim every values: Values {
     result.is_covered(values) == (whole.value() * values.at(pool) <= worth(old terms, values))
   }

@@ -39,3 +39,8 @@ pub spec fn Region.complement(self) -> Region {
 
   Region { listed: @listed.map(flag => not flag), others: not @others }
 }
+
+// Whether any of these rules charges more than 0% to the account.
+pub spec fn charges(rules: [Rule], account: Int) -> Bool {
+  any rule in rules { rule.to == account and rule.share.numerator.value() > 0 }
+}

@@ -3,7 +3,7 @@
 // A system has an item for each pool. It's none for a pool that's left out, and any pool that can
 // reach such a one has no solution either.
 import ./circles
-import ./equation { Equation, Values }
+import ./equation { Equation, Values, mentions }
 import ./fraction { Fraction }
 import ./plan { Account }
 
@@ -30,56 +30,86 @@ pub spec fn names_no_pool(row: Equation, pool_count: Int) -> Bool {
   every term in row.terms { term.account >= pool_count }
 }
 
-pub fn solve(system: [Equation?]) -> Solution {
-  proved require is_numbered(system)
-  claim result.landings.size == system.size and is_numbered(result.landings)
-  claim every pool in 0..system.size {
-    if result.landings[pool] is some(row) {
-      system[pool] is not none and names_no_pool(row, system.size)
+// Each solution is in its pool's place, and in terms of companies alone.
+pub spec fn are_final(landings: [Equation?]) -> Bool {
+  every pool in 0..landings.size {
+    if landings[pool] is some(row) { row.pool == pool and names_no_pool(row, landings.size) }
+  }
+}
+
+// A pool has a solution only if it's in the system, and each pool that it charges has one too.
+pub spec fn skips_nothing(system: [Equation?], landings: [Equation?]) -> Bool {
+  landings.size == system.size and every pool in 0..system.size {
+    landings[pool] is none or (system[pool] is some(row) and is_ready(row, landings, []))
+  }
+}
+
+// Each pool that the row names has a solution, or is among `pending`.
+pub spec fn is_ready(row: Equation, landings: [Equation?], pending: [Account]) -> Bool {
+  every to in 0..landings.size {
+    if mentions(row.terms, to) { landings[to] is not none or pending.has(to) }
+  }
+}
+
+spec fn belong_to(rows: [Equation], members: [Account]) -> Bool {
+  rows.size == members.size and every at in 0..rows.size { rows[at].pool == members[at] }
+}
+
+spec fn each_covered(rows: [Equation], values: Values) -> Bool {
+  every row in rows { row.is_covered(values) }
+}
+
+spec fn none_mention(rows: [Equation], account: Int) -> Bool {
+  every row in rows { not mentions(row.terms, account) }
+}
+
+// The first `count` members are gone from their own rows, and from all later ones.
+spec fn is_triangular(rows: [Equation], members: [Account], count: Int) -> Bool {
+  rows.size == members.size and every at in 0..rows.size {
+    every earlier in 0..=at {
+      if earlier < count { not mentions(rows[at].terms, members[earlier]) }
     }
   }
+}
+
+pub fn solve(system: [Equation?]) -> Solution {
+  proved require is_numbered(system)
+  claim are_final(result.landings) and skips_nothing(system, result.landings)
 
   // The solutions follow from the system.
   claim every values: Values {
     if all_covered(system, values) { all_covered(result.landings, values) }
   }
 
-  var rows = copy system
+  found = circles.find(links_of(system))
   var landings = List<Equation?>.filled(system.size, none)
   var runaways = List<Runaway>()
-  for members in circles.find(links_of(system)).members {
-    invariant is_numbered(rows) and is_numbered(landings)
+  for number, members in found.members {
+    invariant are_final(landings) and skips_nothing(system, landings)
     invariant every pool in 0..system.size {
-      if landings[pool] is some(row) {
-        system[pool] is not none and names_no_pool(row, system.size)
-      }
+      found.numbers[pool] < number or landings[pool] is none
     }
 
     invariant every values: Values {
-      if all_covered(system, values) { all_covered(rows, values) and all_covered(landings, values) }
+      if all_covered(system, values) { all_covered(landings, values) }
     }
 
-    break_circle(edit rows, members) catch runaway {
+    rows = rows_of(system, members) else continue
+    pivots = break_circle(rows, members) catch runaway {
       runaways.push(runaway)
       continue
     }
 
-    for pool in reverse members {
-      invariant landings.size == system.size and is_numbered(landings)
-      invariant every other in 0..system.size {
-        if landings[other] is some(row) {
-          system[other] is not none and names_no_pool(row, system.size)
-        }
-      }
+    // Every member can reach all that the others charge, so they're solved together or not at all.
+    is_unsolved = rows.any(row => row.terms.any(term => {
+      term.account < system.size
+        and found.numbers[term.account] != number
+        and landings[term.account] is none
+    }))
 
-      invariant every values: Values {
-        if all_covered(system, values) { all_covered(landings, values) }
-      }
-
-      if system[pool] is not none and rows[pool] is some(row) {
-        landings[pool] = resolved(row, landings)
-      }
-    }
+    if is_unsolved { continue }
+    prove every row in rows { is_ready(row, landings, members) }
+    substitute_back(edit landings, pivots, members)
   }
 
   Solution { landings, runaways }
@@ -87,62 +117,156 @@ pub fn solve(system: [Equation?]) -> Solution {
 
 // For each pool, the pools that its equation names.
 fn links_of(system: [Equation?]) -> List<List<Account>> {
+  claim result.size == system.size
+
   system.map(item => {
     row = item else return []
     row.terms.map(term => term.account).filter(account => account < system.size)
   })
 }
 
-// Rewrites a group's equations so that each names only later members, and accounts outside it.
+// Returns none if one of the members is left out.
+fn rows_of(system: [Equation?], members: [Account]) -> List<Equation>? {
+  claim if result is some(rows) {
+    rows.size == members.size and every at in 0..members.size {
+      system.get(members[at]) is some(item) and item is some(row) and identical(row, rows[at])
+    }
+  }
+
+  var rows = List<Equation>()
+  for pool in members { rows.push(try system[pool]) }
+  rows
+}
+
+// Rewrites a circle's equations so that each names only later members, and accounts outside it.
 // With no negative rates, a circle settles exactly when each member in turn can be isolated.
-fn break_circle(edit rows: List<Equation?>, members: [Account]) {
-  proved require is_numbered(rows)
-  claim rows.size == old rows.size and is_numbered(rows)
+fn break_circle(take rows: List<Equation>, members: [Account]) -> List<Equation> {
+  proved require belong_to(rows, members)
+  claim if succeeds {
+    belong_to(result, members) and is_triangular(result, members, members.size)
+  }
+
+  claim every account: Account {
+    if succeeds and none_mention(old rows, account) { none_mention(result, account) }
+  }
+
   claim every values: Values {
-    if all_covered(old rows, values) { all_covered(rows, values) }
+    if succeeds and each_covered(old rows, values) { each_covered(result, values) }
   }
 
   for at, pool in members {
-    row = rows[pool] else continue
-    pivot = row.isolated() catch e { fail Runaway { pool, returned: e.returned } }
-    eliminate(edit rows, members[at + 1..], pivot)
-    rows[pool] = pivot
+    invariant belong_to(rows, members) and is_triangular(rows, members, at)
+    invariant every account: Account {
+      if none_mention(old rows, account) { none_mention(rows, account) }
+    }
+
+    invariant every values: Values {
+      if each_covered(old rows, values) { each_covered(rows, values) }
+    }
+
+    pivot = (copy rows[at]).isolated() catch e { fail Runaway { pool, returned: e.returned } }
+    eliminate(edit rows, at, pivot)
+    rows[at] = pivot
   }
+
+  rows
 }
 
-// Takes the pivot's pool out of these pools' equations.
-fn eliminate(edit rows: List<Equation?>, pools: [Account], pivot: Equation) {
-  proved require is_numbered(rows)
-  claim rows.size == old rows.size and is_numbered(rows)
-  claim every values: Values {
-    if all_covered(old rows, values) and pivot.is_covered(values) { all_covered(rows, values) }
+// Takes the pivot's pool out of the rows after `at`.
+fn eliminate(edit rows: List<Equation>, at: Size, pivot: Equation) {
+  claim rows.size == old rows.size
+  claim every i in 0..rows.size {
+    if i <= at {
+      identical(rows[i], (old rows)[i])
+    } else {
+      replaces(rows[i], (old rows)[i], pivot)
+    }
   }
 
-  for pool in pools {
-    if rows[pool] is some(row) and row.position_of(pivot.pool) is some(at) {
-      rows[pool] = row.substituted(at, pivot)
+  for later in at + 1..rows.size {
+    invariant rows.size == old rows.size
+    invariant every i in 0..rows.size {
+      if i <= at or i >= later {
+        identical(rows[i], (old rows)[i])
+      } else {
+        replaces(rows[i], (old rows)[i], pivot)
+      }
+    }
+
+    if rows[later].position_of(pivot.pool) is some(position) {
+      rows[later] = rows[later].substituted(position, pivot)
     }
   }
 }
 
-// Replaces each pool in `row` with its solution. Returns none if one of them has none.
-fn resolved(row: Equation, landings: [Equation?]) -> Equation? {
-  proved require is_numbered(landings)
-  claim if result is some(landing) {
-    landing.pool == row.pool and names_no_pool(landing, landings.size)
+// `new` is what `row` becomes when the pivot's pool is taken out of it.
+spec fn replaces(new: Equation, row: Equation, pivot: Equation) -> Bool {
+  new.pool == row.pool
+    and (every account: Account {
+      if mentions(new.terms, account) {
+        mentions(pivot.terms, account) or (mentions(row.terms, account) and account != pivot.pool)
+      }
+    })
+    and (every values: Values {
+      if row.is_covered(values) and pivot.is_covered(values) { new.is_covered(values) }
+    })
+}
+
+// `landings` has a solution for each of `pools`, and is otherwise as it was.
+spec fn adds_only(landings: [Equation?], earlier: [Equation?], pools: [Account]) -> Bool {
+  landings.size == earlier.size and every pool in 0..landings.size {
+    if pools.has(pool) {
+      landings[pool] is not none
+    } else {
+      identical(landings[pool], earlier[pool])
+    }
+  }
+}
+
+// Solves a broken circle's members, from the last to the first.
+fn substitute_back(edit landings: List<Equation?>, pivots: [Equation], members: [Account]) {
+  proved require are_final(landings)
+  proved require belong_to(pivots, members) and is_triangular(pivots, members, members.size)
+  proved require every pivot in pivots { is_ready(pivot, landings, members) }
+  claim are_final(landings) and adds_only(landings, old landings, members)
+  claim every values: Values {
+    if all_covered(old landings, values) and each_covered(pivots, values) {
+      all_covered(landings, values)
+    }
   }
 
-  claim every values: Values {
-    if result is some(landing) and row.is_covered(values) and all_covered(landings, values) {
-      landing.is_covered(values)
+  for at, pivot in reverse pivots {
+    invariant are_final(landings) and adds_only(landings, old landings, members[at..])
+    invariant every values: Values {
+      if all_covered(old landings, values) and each_covered(pivots, values) {
+        all_covered(landings, values)
+      }
     }
+
+    landings[pivot.pool] = resolved(pivot, landings)
+  }
+}
+
+// Replaces each pool in `row` with its solution.
+fn resolved(row: Equation, landings: [Equation?]) -> Equation {
+  proved require are_final(landings) and is_ready(row, landings, [])
+  claim result.pool == row.pool and names_no_pool(result, landings.size)
+  claim every values: Values {
+    if row.is_covered(values) and all_covered(landings, values) { result.is_covered(values) }
   }
 
   var landing = copy row
 
   // The terms are in order, so any pools come first.
   while landing.terms.size > 0 and landing.terms[0].account < landings.size {
-    landing = landing.substituted(0, try landings[landing.terms[0].account])
+    invariant landing.pool == row.pool
+    invariant every to in 0..landings.size {
+      if mentions(landing.terms, to) { mentions(row.terms, to) }
+    }
+
+    prove landings[landing.terms[0].account] is not none
+    solved = landings[landing.terms[0].account] else panic("the row's pools are solved")
+    landing = landing.substituted(0, solved)
   }
 
   landing

@@ -20,9 +20,14 @@ spec fn is_sound(landing: Landing, plan: Plan, pool: Int) -> Bool {
 }
 
 spec fn stands_for(row: Equation, plan: Plan, pool: Int, basis: Basis) -> Bool {
-  row.pool == pool and pool < plan.pools.size and every values: Values {
-    row.is_covered(values) == rules_cover(pool, plan.pools[pool].rules, basis, values)
-  }
+  row.pool == pool
+    and pool < plan.pools.size
+    and (every to: Account {
+      mentions(row.terms, to) == charges(plan.pools[pool].rules, to)
+    })
+    and every values: Values {
+      row.is_covered(values) == rules_cover(pool, plan.pools[pool].rules, basis, values)
+    }
 }
 
 spec fn is_system_of(system: [Equation?], plan: Plan, basis: Basis) -> Bool {
@@ -127,4 +132,24 @@ proof fn drains(row: Equation, system: [Equation?], plan: Plan) {
   } by {
     prove worth(row.terms, values) == 0
   }
+}
+
+proof fn acceptance_follows_routes(plan: Plan, costs: [Landing?]) {
+  require charges_only_accepted(plan, costs)
+  claim every route: List<Account> {
+    if is_route(plan, route) and costs[route[0]] is not none {
+      every at in 0..route.size { costs[route[at]] is not none }
+    }
+  } by {
+    prove every at in 0..route.size { costs[route[at]] is not none } by {
+      acceptance_follows(plan, costs, route, at)
+    }
+  }
+}
+
+proof fn acceptance_follows(plan: Plan, costs: [Landing?], route: [Account], at: Int) {
+  require charges_only_accepted(plan, costs), is_route(plan, route), 0 <= at < route.size
+  claim if costs[route[0]] is not none { costs[route[at]] is not none }
+
+  if at > 0 { acceptance_follows(plan, costs, route, at - 1) }
 }
