@@ -2,7 +2,7 @@
 part proofs/allocation
 
 import ./equation { Basis, Equation, Term, Values, mentions, passed_on, rules_cover, worth }
-import ./plan { Account, Plan, Pool, Rule, charges }
+import ./plan { Account, Plan, Pool, Region, Rule, charges }
 import ./solver { Runaway, all_covered, is_numbered, names_no_pool }
 
 // Where one unit of a pool's own cost finally lands.
@@ -23,13 +23,11 @@ pub fn allocate(plan: Plan) -> Allocation {
     }
   }
 
-  // Any solution of the rules' simultaneous equations agrees with the figures for an accepted cost.
-  claim every pool, cost in result.costs {
+  // The figures are the one and only solution of the accepted pools' simultaneous equations,
+  // whatever is wrong with the other pools.
+  claim every basis: Basis {
     every values: Values {
-      if cost is some(landing) {
-        (not solves(plan, :at_cost, values) or gives(landing.at_cost, pool, values))
-          and (not solves(plan, :with_markups, values) or gives(landing.with_markups, pool, values))
-      }
+      solves(plan, result.costs, basis, values) == agrees_with(result.costs, basis, values)
     }
   }
 
@@ -63,19 +61,13 @@ pub fn allocate(plan: Plan) -> Allocation {
   var costs = List<Landing?>()
   for pool in 0..plan.pools.size {
     invariant costs.size == pool
-    invariant every done in 0..pool {
-      (costs[done] is none)
-        == (at_cost.landings[done] is none or with_markups.landings[done] is none)
-    }
-
+    invariant are_paired(costs, at_cost.landings, with_markups.landings)
     invariant every done in 0..pool {
       if costs[done] is some(landing) { is_sound(landing, plan, done) }
     }
 
     if at_cost.landings[pool] is some(bare) and with_markups.landings[pool] is some(billed) {
       proof adds_up_to_one(bare, balanced, plan)
-      proof agrees_with_solutions(bare, balanced, plan, :at_cost)
-      proof agrees_with_solutions(billed, marked_up, plan, :with_markups)
       proof drains(billed, marked_up, plan)
       costs.push(Landing { at_cost: bare, with_markups: billed })
     } else {
@@ -83,6 +75,8 @@ pub fn allocate(plan: Plan) -> Allocation {
     }
   }
 
+  proof figures_solve(plan, costs, :at_cost, balanced, at_cost.landings)
+  proof figures_solve(plan, costs, :with_markups, marked_up, with_markups.landings)
   proof acceptance_follows_routes(plan, costs)
   Allocation { costs, runaways: with_markups.runaways }
 }
@@ -109,10 +103,27 @@ pub spec fn shares_total_one(rules: [Rule]) -> Bool {
 
 pub spec fn all_ones() -> Values { Values { listed: [], others: 1 } }
 
-// Each pool is worth exactly what its rules pass on. If one company is worth N and the others are
-// worth 0, a pool's value is then N times that company's final share of it.
-pub spec fn solves(plan: Plan, basis: Basis, values: Values) -> Bool {
-  every pool in 0..plan.pools.size { rules_give(pool, plan.pools[pool].rules, basis, values) }
+// Each accepted pool is worth exactly what its rules pass on. If one company is worth N and the
+// others are worth 0, a pool's value is then N times that company's final share of it.
+pub spec fn solves(plan: Plan, costs: [Landing?], basis: Basis, values: Values) -> Bool {
+  costs.size == plan.pools.size and every pool in 0..costs.size {
+    costs[pool] is none or rules_give(pool, plan.pools[pool].rules, basis, values)
+  }
+}
+
+// Each accepted pool is worth what its figures say. They name only companies, so whatever the
+// companies are worth, in a small enough unit, there's just one such value for each.
+pub spec fn agrees_with(costs: [Landing?], basis: Basis, values: Values) -> Bool {
+  every pool in 0..costs.size {
+    if costs[pool] is some(landing) { gives(landing.figures(basis), pool, values) }
+  }
+}
+
+pub spec fn Landing.figures(self, basis: Basis) -> Equation {
+  match basis {
+    :at_cost => @at_cost
+    :with_markups => @with_markups
+  }
 }
 
 pub spec fn rules_give(pool: Int, rules: [Rule], basis: Basis, values: Values) -> Bool {

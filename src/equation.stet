@@ -41,6 +41,10 @@ pub spec fn Equation.is_covered(self, values: Values) -> Bool {
   @whole.value() * values.at(@pool) <= worth(@terms, values)
 }
 
+pub spec fn Equation.holds(self, values: Values) -> Bool {
+  @whole.value() * values.at(@pool) == worth(@terms, values)
+}
+
 pub spec fn mentions(terms: [Term], account: Int) -> Bool {
   any term in terms { term.account == account }
 }
@@ -142,28 +146,41 @@ pub fn Equation.substituted(self, at: Size, other: Equation) -> Equation {
     if @is_covered(values) and other.is_covered(values) { result.is_covered(values) }
   }
 
+  claim every values: Values {
+    if other.holds(values) { result.holds(values) == @holds(values) }
+  }
+
   var kept = copy @terms
   replaced = kept.remove(at)
   terms = scaled(kept, other.whole) + scaled(other.terms, replaced.parts)
+  whole = @whole.mul(other.whole)
   prove every values: Values {
-    if @is_covered(values) and other.is_covered(values) {
-      @whole.value() * other.whole.value() * values.at(@pool) <= worth(terms, values)
-    }
+    worth(terms, values) - whole.value() * values.at(@pool)
+      == other.whole.value() * @surplus(values) + replaced.parts.value() * other.surplus(values)
   } by {
     prove worth(@terms, values)
       == worth(kept, values) + replaced.parts.value() * values.at(other.pool)
     prove worth(terms, values)
       == other.whole.value() * worth(kept, values)
         + replaced.parts.value() * worth(other.terms, values)
-    mul_monotonic(@whole.value() * values.at(@pool), worth(@terms, values), other.whole.value())
-    mul_monotonic(
-      other.whole.value() * values.at(other.pool),
-      worth(other.terms, values),
+  }
+
+  prove every values: Values {
+    combines(
+      worth(terms, values) - whole.value() * values.at(@pool),
+      @surplus(values),
+      other.surplus(values),
+    )
+  } by {
+    signs_combine(
+      other.whole.value(),
+      @surplus(values),
       replaced.parts.value(),
+      other.surplus(values),
     )
   }
 
-  in_lowest_terms(@pool, @whole.mul(other.whole), collected(terms))
+  in_lowest_terms(@pool, whole, collected(terms))
 }
 
 // Removes the pool's charge to itself. What comes back goes round again and again, and so in the
@@ -178,6 +195,10 @@ pub fn Equation.isolated(take self) -> Equation {
 
   claim every values: Values {
     if succeeds and (old self).is_covered(values) { result.is_covered(values) }
+  }
+
+  claim every values: Values {
+    if succeeds { result.holds(values) == (old self).holds(values) }
   }
 
   at = @position_of(@pool) else return self
@@ -303,6 +324,10 @@ fn in_lowest_terms(pool: Account, whole: Nat, take terms: List<Term>) -> Equatio
     result.is_covered(values) == (whole.value() * values.at(pool) <= worth(old terms, values))
   }
 
+  claim every values: Values {
+    result.holds(values) == (whole.value() * values.at(pool) == worth(old terms, values))
+  }
+
   one = Nat.from_u64(1)
   var common = copy whole
   for term in terms {
@@ -335,4 +360,19 @@ fn divided(terms: [Term], divisor: Nat) -> List<Term> {
 proof fn equal_ratios_compare_alike(ratio: Ratio, parts: Int, whole: Int, value: Int) {
   require whole > 0, ratio.below > 0, parts * ratio.below == ratio.above * whole
   claim (whole * value <= parts) == (value * ratio.below <= ratio.above)
+}
+
+// How much more a pool passes on than it's worth, in parts.
+spec fn Equation.surplus(self, values: Values) -> Int {
+  worth(@terms, values) - @whole.value() * values.at(@pool)
+}
+
+// What a sum's sign can be, if it has some of `first` in it, and perhaps some of `second`.
+spec fn combines(sum: Int, first: Int, second: Int) -> Bool {
+  (first < 0 or second < 0 or sum >= 0) and (second != 0 or (sum == 0) == (first == 0))
+}
+
+proof fn signs_combine(first_times: Int, first: Int, second_times: Int, second: Int) {
+  require first_times > 0, second_times >= 0
+  claim combines(first_times * first + second_times * second, first, second)
 }

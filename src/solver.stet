@@ -2,10 +2,10 @@
 //
 // A system has an item for each pool. It's none for a pool that's left out, and any pool that can
 // reach such a one has no solution either.
-import ./circles
+import ./circles { has_no_repeats }
 import ./equation { Equation, Values, mentions }
 import ./fraction { Fraction }
-import ./plan { Account }
+import ./plan { Account, Region }
 
 // For each unit that enters `pool`, at least `returned` comes back to it, which is 1 or more.
 pub data Runaway { pool: Account, returned: Fraction }
@@ -51,6 +51,64 @@ pub spec fn is_ready(row: Equation, landings: [Equation?], pending: [Account]) -
   }
 }
 
+// No pool in the region charges one outside it.
+pub spec fn is_closed(system: [Equation?], region: Region) -> Bool {
+  every pool in 0..system.size {
+    every to in 0..system.size {
+      if region.has(pool) and system[pool] is some(row) and mentions(row.terms, to) {
+        region.has(to)
+      }
+    }
+  }
+}
+
+pub spec fn holds_at(system: [Equation?], pool: Int, values: Values) -> Bool {
+  0 <= pool < system.size and system[pool] is some(row) and row.holds(values)
+}
+
+// The equations hold for each pool in the region that has a solution.
+pub spec fn hold_where_solved(
+  system: [Equation?],
+  landings: [Equation?],
+  region: Region,
+  values: Values,
+) -> Bool {
+  every pool in 0..landings.size {
+    if region.has(pool) and landings[pool] is not none { holds_at(system, pool, values) }
+  }
+}
+
+pub spec fn are_equivalent(system: [Equation?], landings: [Equation?]) -> Bool {
+  every region: Region {
+    every values: Values {
+      if is_closed(system, region) {
+        hold_where_solved(system, landings, region, values)
+          == hold_where_solved(landings, landings, region, values)
+      }
+    }
+  }
+}
+
+spec fn each_holds(rows: [Equation], values: Values) -> Bool {
+  every row in rows { row.holds(values) }
+}
+
+spec fn hold_for(system: [Equation?], pools: [Account], values: Values) -> Bool {
+  every pool in pools { holds_at(system, pool, values) }
+}
+
+// The solutions hold for the pools outside a circle that its rows name.
+spec fn exits_hold(
+  rows: [Equation],
+  members: [Account],
+  landings: [Equation?],
+  values: Values,
+) -> Bool {
+  every to in 0..landings.size {
+    members.has(to) or none_mention(rows, to) or holds_at(landings, to, values)
+  }
+}
+
 spec fn belong_to(rows: [Equation], members: [Account]) -> Bool {
   rows.size == members.size and every at in 0..rows.size { rows[at].pool == members[at] }
 }
@@ -81,11 +139,20 @@ pub fn solve(system: [Equation?]) -> Solution {
     if all_covered(system, values) { all_covered(result.landings, values) }
   }
 
-  found = circles.find(links_of(system))
+  // They have just the same solutions as the system, in any part of it that stands by itself.
+  claim are_equivalent(system, result.landings)
+
+  links = links_of(system)
+  found = circles.find(links)
+  prove every region: Region {
+    if is_closed(system, region) { circles.is_closed(links, region) }
+  }
+
   var landings = List<Equation?>.filled(system.size, none)
   var runaways = List<Runaway>()
   for number, members in found.members {
     invariant are_final(landings) and skips_nothing(system, landings)
+    invariant are_equivalent(system, landings)
     invariant every pool in 0..system.size {
       found.numbers[pool] < number or landings[pool] is none
     }
@@ -109,7 +176,9 @@ pub fn solve(system: [Equation?]) -> Solution {
 
     if is_unsolved { continue }
     prove every row in rows { is_ready(row, landings, members) }
+    spec earlier = landings
     substitute_back(edit landings, pivots, members)
+    proof stays_equivalent(system, earlier, landings, members, rows, pivots)
   }
 
   Solution { landings, runaways }
@@ -118,6 +187,15 @@ pub fn solve(system: [Equation?]) -> Solution {
 // For each pool, the pools that its equation names.
 fn links_of(system: [Equation?]) -> List<List<Account>> {
   claim result.size == system.size
+  claim every pool in 0..system.size {
+    every to in 0..system.size {
+      result[pool].has(to) == (system[pool] is some(row) and mentions(row.terms, to))
+    }
+  }
+
+  claim every targets in result {
+    every to in targets { to < system.size }
+  }
 
   system.map(item => {
     row = item else return []
@@ -125,13 +203,15 @@ fn links_of(system: [Equation?]) -> List<List<Account>> {
   })
 }
 
+spec fn are_rows_of(rows: [Equation], system: [Equation?], members: [Account]) -> Bool {
+  rows.size == members.size and every at in 0..members.size {
+    members[at] < system.size and system[members[at]] is some(row) and identical(row, rows[at])
+  }
+}
+
 // Returns none if one of the members is left out.
 fn rows_of(system: [Equation?], members: [Account]) -> List<Equation>? {
-  claim if result is some(rows) {
-    rows.size == members.size and every at in 0..members.size {
-      system.get(members[at]) is some(item) and item is some(row) and identical(row, rows[at])
-    }
-  }
+  claim if result is some(rows) { are_rows_of(rows, system, members) }
 
   var rows = List<Equation>()
   for pool in members { rows.push(try system[pool]) }
@@ -154,7 +234,12 @@ fn break_circle(take rows: List<Equation>, members: [Account]) -> List<Equation>
     if succeeds and each_covered(old rows, values) { each_covered(result, values) }
   }
 
+  claim every values: Values {
+    if succeeds { each_holds(result, values) == each_holds(old rows, values) }
+  }
+
   for at, pool in members {
+    invariant every values: Values { each_holds(rows, values) == each_holds(old rows, values) }
     invariant belong_to(rows, members) and is_triangular(rows, members, at)
     invariant every account: Account {
       if none_mention(old rows, account) { none_mention(rows, account) }
@@ -210,6 +295,9 @@ spec fn replaces(new: Equation, row: Equation, pivot: Equation) -> Bool {
     and (every values: Values {
       if row.is_covered(values) and pivot.is_covered(values) { new.is_covered(values) }
     })
+    and (every values: Values {
+      if pivot.holds(values) { new.holds(values) == row.holds(values) }
+    })
 }
 
 // `landings` has a solution for each of `pools`, and is otherwise as it was.
@@ -225,7 +313,7 @@ spec fn adds_only(landings: [Equation?], earlier: [Equation?], pools: [Account])
 
 // Solves a broken circle's members, from the last to the first.
 fn substitute_back(edit landings: List<Equation?>, pivots: [Equation], members: [Account]) {
-  proved require are_final(landings)
+  proved require are_final(landings) and has_no_repeats(members)
   proved require belong_to(pivots, members) and is_triangular(pivots, members, members.size)
   proved require every pivot in pivots { is_ready(pivot, landings, members) }
   claim are_final(landings) and adds_only(landings, old landings, members)
@@ -235,7 +323,19 @@ fn substitute_back(edit landings: List<Equation?>, pivots: [Equation], members: 
     }
   }
 
+  claim every values: Values {
+    if exits_hold(pivots, members, old landings, values) {
+      hold_for(landings, members, values) == each_holds(pivots, values)
+    }
+  }
+
   for at, pivot in reverse pivots {
+    invariant every values: Values {
+      if exits_hold(pivots, members, old landings, values) {
+        hold_for(landings, members[at..], values) == each_holds(pivots[at..], values)
+      }
+    }
+
     invariant are_final(landings) and adds_only(landings, old landings, members[at..])
     invariant every values: Values {
       if all_covered(old landings, values) and each_covered(pivots, values) {
@@ -255,11 +355,19 @@ fn resolved(row: Equation, landings: [Equation?]) -> Equation {
     if row.is_covered(values) and all_covered(landings, values) { result.is_covered(values) }
   }
 
+  claim every values: Values {
+    if exits_hold([row], [], landings, values) { result.holds(values) == row.holds(values) }
+  }
+
   var landing = copy row
 
   // The terms are in order, so any pools come first.
   while landing.terms.size > 0 and landing.terms[0].account < landings.size {
     invariant landing.pool == row.pool
+    invariant every values: Values {
+      if exits_hold([row], [], landings, values) { landing.holds(values) == row.holds(values) }
+    }
+
     invariant every to in 0..landings.size {
       if mentions(landing.terms, to) { mentions(row.terms, to) }
     }
@@ -270,4 +378,63 @@ fn resolved(row: Equation, landings: [Equation?]) -> Equation {
   }
 
   landing
+}
+
+proof fn stays_equivalent(
+  system: [Equation?],
+  earlier: [Equation?],
+  landings: [Equation?],
+  members: [Account],
+  rows: [Equation],
+  pivots: [Equation],
+) {
+  require earlier.size == system.size,
+    are_equivalent(system, earlier),
+    adds_only(landings, earlier, members)
+  require are_rows_of(rows, system, members), every pool in members { earlier[pool] is none }
+  require every row in rows { is_ready(row, earlier, members) }
+  require every region: Region {
+    if is_closed(system, region) {
+      (every pool in members { region.has(pool) })
+        or (every pool in members { not region.has(pool) })
+    }
+  }
+
+  require every account: Account {
+    if none_mention(rows, account) { none_mention(pivots, account) }
+  }
+
+  require every values: Values { each_holds(pivots, values) == each_holds(rows, values) }
+  require every values: Values {
+    if exits_hold(pivots, members, earlier, values) {
+      hold_for(landings, members, values) == each_holds(pivots, values)
+    }
+  }
+
+  claim are_equivalent(system, landings)
+
+  prove every region: Region {
+    every values: Values {
+      if is_closed(system, region) {
+        hold_where_solved(system, landings, region, values)
+          == hold_where_solved(landings, landings, region, values)
+      }
+    }
+  } by {
+    if every pool in members { region.has(pool) } {
+      prove hold_where_solved(system, landings, region, values)
+        == (hold_where_solved(system, earlier, region, values) and each_holds(rows, values))
+      prove hold_where_solved(landings, landings, region, values)
+        == (hold_where_solved(earlier, earlier, region, values)
+          and hold_for(landings, members, values))
+      prove if hold_where_solved(earlier, earlier, region, values) {
+        exits_hold(pivots, members, earlier, values)
+      }
+    } else {
+      prove hold_where_solved(system, landings, region, values)
+        == hold_where_solved(system, earlier, region, values)
+      prove hold_where_solved(landings, landings, region, values)
+        == hold_where_solved(earlier, earlier, region, values)
+    }
+  }
 }

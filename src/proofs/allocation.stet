@@ -7,16 +7,25 @@ spec fn is_sound(landing: Landing, plan: Plan, pool: Int) -> Bool {
   names_no_pool(landing.at_cost, plan.pools.size)
     and names_no_pool(landing.with_markups, plan.pools.size)
     and landing.at_cost.terms.sum(term => term.parts.value()) == landing.at_cost.whole.value()
-    and (every values: Values {
-      if solves(plan, :at_cost, values) { gives(landing.at_cost, pool, values) }
-    })
-    and (every values: Values {
-      if solves(plan, :with_markups, values) { gives(landing.with_markups, pool, values) }
-    })
     and (0 <= pool < plan.pools.size and shares_total_one(plan.pools[pool].rules))
     and (every values: Values {
       if never_drains(plan, values) { values.at(pool) <= 0 }
     })
+}
+
+// A cost is accepted if its pool is solved both ways.
+spec fn are_paired(costs: [Landing?], bare: [Equation?], billed: [Equation?]) -> Bool {
+  costs.size <= bare.size and costs.size <= billed.size and every pool in 0..costs.size {
+    if costs[pool] is some(landing) {
+      has_row(bare, pool, landing.at_cost) and has_row(billed, pool, landing.with_markups)
+    } else {
+      bare[pool] is none or billed[pool] is none
+    }
+  }
+}
+
+spec fn has_row(system: [Equation?], pool: Int, row: Equation) -> Bool {
+  0 <= pool < system.size and system[pool] is some(found) and identical(found, row)
 }
 
 spec fn stands_for(row: Equation, plan: Plan, pool: Int, basis: Basis) -> Bool {
@@ -102,12 +111,47 @@ proof fn equality_follows(
   }
 }
 
-proof fn agrees_with_solutions(row: Equation, system: [Equation?], plan: Plan, basis: Basis) {
-  require is_system_of(system, plan, basis), follows(row, system)
+spec fn accepted_pools(costs: [Landing?]) -> Region {
+  claim every pool: Int {
+    result.has(pool) == (0 <= pool < costs.size and costs[pool] is not none)
+  }
+
+  Region { listed: costs.map(cost => cost is not none), others: false }
+}
+
+proof fn figures_solve(
+  plan: Plan,
+  costs: [Landing?],
+  basis: Basis,
+  system: [Equation?],
+  landings: [Equation?],
+) {
+  require system.size == plan.pools.size, is_system_of(system, plan, basis)
+  require solver.are_final(landings),
+    solver.skips_nothing(system, landings),
+    solver.are_equivalent(system, landings)
+  require charges_only_accepted(plan, costs)
+  require every pool in 0..costs.size {
+    if costs[pool] is some(landing) { has_row(landings, pool, landing.figures(basis)) }
+  }
+
   claim every values: Values {
-    if solves(plan, basis, values) { gives(row, row.pool, values) }
+    solves(plan, costs, basis, values) == agrees_with(costs, basis, values)
   } by {
-    equality_follows(row, system, plan, basis, values)
+    accepted = accepted_pools(costs)
+    prove solver.is_closed(system, accepted)
+    prove every pool in 0..system.size {
+      if system[pool] is some(row) {
+        row.holds(values) == rules_give(pool, plan.pools[pool].rules, basis, values)
+      }
+    } by {
+      if system[pool] is some(given) { equality_carries_over(given, plan, pool, basis, values) }
+    }
+
+    prove solves(plan, costs, basis, values)
+      == solver.hold_where_solved(system, landings, accepted, values)
+    prove agrees_with(costs, basis, values)
+      == solver.hold_where_solved(landings, landings, accepted, values)
   }
 }
 
