@@ -1,7 +1,9 @@
 // Decides which costs are accepted, and works out where one unit of each finally lands.
 part proofs/allocation
 
-import ./equation { Basis, Equation, Term, Values, mentions, passed_on, rules_cover, worth }
+import ./equation {
+  Basis, Equation, Ratio, Term, Values, mentions, passed_on, rate, rules_cover, worth,
+}
 import ./plan { Account, Plan, Pool, Region, Rule, charges }
 import ./solver { Runaway, all_covered, is_numbered, names_no_pool }
 
@@ -53,6 +55,17 @@ pub fn allocate(plan: Plan) -> Allocation {
     }
   }
 
+  // A cost that can reach none of those faults is accepted, whatever is wrong elsewhere.
+  claim every region: Region {
+    every values: Values {
+      if is_faultless(plan, region, values) {
+        every pool, cost in result.costs {
+          if region.has(pool) { cost is not none }
+        }
+      }
+    }
+  }
+
   balanced = balanced_equations(plan)
   marked_up = marked_up_equations(plan)
   at_cost = solver.solve(balanced)
@@ -77,6 +90,7 @@ pub fn allocate(plan: Plan) -> Allocation {
 
   proof figures_solve(plan, costs, :at_cost, balanced, at_cost.landings)
   proof figures_solve(plan, costs, :with_markups, marked_up, with_markups.landings)
+  proof faultless_regions_settle(plan, balanced, marked_up)
   proof acceptance_follows_routes(plan, costs)
   Allocation { costs, runaways: with_markups.runaways }
 }
@@ -145,13 +159,28 @@ pub spec fn never_drains(plan: Plan, values: Values) -> Bool {
     }
 }
 
+// The region's pools charge only each other and companies, and each one's shares total one. With
+// its markups, each passes on less than its own weight, so every round of charges lowers the
+// weighted money in the region. There are such weights just when its charges settle: take each
+// pool's to be all that passes through pools for a unit that starts there, and a company's to be 0.
+pub spec fn is_faultless(plan: Plan, region: Region, values: Values) -> Bool {
+  values.are_weights() and every number, pool in plan.pools {
+    if region.has(number) {
+      (every to in 0..plan.pools.size {
+        if charges(pool.rules, to) { region.has(to) }
+      })
+        and shares_total_one(pool.rules)
+        and not rules_cover(number, pool.rules, :with_markups, values)
+    }
+  }
+}
+
 // Leaves out each pool whose shares don't total exactly 100%.
 fn balanced_equations(plan: Plan) -> List<Equation?> {
   claim result.size == plan.pools.size
+  claim is_system_of(result, plan, :at_cost)
   claim every pool in 0..result.size {
-    if result[pool] is some(row) {
-      stands_for(row, plan, pool, :at_cost) and shares_total_one(plan.pools[pool].rules)
-    }
+    (result[pool] is not none) == shares_total_one(plan.pools[pool].rules)
   }
 
   var system = List<Equation?>()
@@ -167,9 +196,8 @@ fn balanced_equations(plan: Plan) -> List<Equation?> {
 // Takes in every pool, so that a runaway circle is found even if it has other faults too.
 fn marked_up_equations(plan: Plan) -> List<Equation?> {
   claim result.size == plan.pools.size
-  claim every pool in 0..result.size {
-    if result[pool] is some(row) { stands_for(row, plan, pool, :with_markups) }
-  }
+  claim is_system_of(result, plan, :with_markups)
+  claim every pool in 0..result.size { result[pool] is not none }
 
   var system = List<Equation?>()
   for number, pool in plan.pools { system.push(Equation.of(number, pool.rules, :with_markups)) }

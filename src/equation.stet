@@ -33,6 +33,10 @@ pub spec data Values { listed: List<Int>, others: Int }
 
 pub spec fn Values.at(self, account: Int) -> Int { @listed.get(account) else @others }
 
+pub spec fn Values.are_weights(self) -> Bool {
+  @others >= 0 and every value in @listed { value >= 0 }
+}
+
 pub spec fn worth(terms: [Term], values: Values) -> Int {
   terms.sum(term => term.parts.value() * values.at(term.account))
 }
@@ -143,7 +147,9 @@ pub fn Equation.substituted(self, at: Size, other: Equation) -> Equation {
   }
 
   claim every values: Values {
-    if @is_covered(values) and other.is_covered(values) { result.is_covered(values) }
+    if @is_covered(values) == other.is_covered(values) {
+      result.is_covered(values) == @is_covered(values)
+    }
   }
 
   claim every values: Values {
@@ -194,17 +200,32 @@ pub fn Equation.isolated(take self) -> Equation {
   }
 
   claim every values: Values {
-    if succeeds and (old self).is_covered(values) { result.is_covered(values) }
+    if succeeds {
+      result.is_covered(values) == (old self).is_covered(values)
+        and result.holds(values) == (old self).holds(values)
+    }
   }
 
+  // It can only fail if the pool passes on at least its own weight, however the weights are chosen.
   claim every values: Values {
-    if succeeds { result.holds(values) == (old self).holds(values) }
+    if fails and values.are_weights() { (old self).is_covered(values) }
   }
 
   at = @position_of(@pool) else return self
   var terms = copy @terms
   returned = terms.remove(at).parts
-  if returned.compare(@whole) >= 0 { fail Unsettled { returned: Fraction(returned, @whole) } }
+  if returned.compare(@whole) >= 0 {
+    prove every values: Values {
+      if values.are_weights() { @is_covered(values) }
+    } by {
+      prove worth(@terms, values) == worth(terms, values) + returned.value() * values.at(@pool)
+      prove worth(terms, values) >= 0
+      mul_monotonic(@whole.value(), returned.value(), values.at(@pool))
+    }
+
+    fail Unsettled { returned: Fraction(returned, @whole) }
+  }
+
   whole = @whole.checked_sub(returned) else panic("less came back than went out")
   Equation { pool: @pool, whole, terms }
 }
@@ -369,7 +390,8 @@ spec fn Equation.surplus(self, values: Values) -> Int {
 
 // What a sum's sign can be, if it has some of `first` in it, and perhaps some of `second`.
 spec fn combines(sum: Int, first: Int, second: Int) -> Bool {
-  (first < 0 or second < 0 or sum >= 0) and (second != 0 or (sum == 0) == (first == 0))
+  ((first < 0) != (second < 0) or (sum < 0) == (first < 0))
+    and (second != 0 or (sum == 0) == (first == 0))
 }
 
 proof fn signs_combine(first_times: Int, first: Int, second_times: Int, second: Int) {

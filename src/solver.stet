@@ -2,7 +2,7 @@
 //
 // A system has an item for each pool. It's none for a pool that's left out, and any pool that can
 // reach such a one has no solution either.
-import ./circles { has_no_repeats }
+import ./circles { Circles, has_no_repeats, lists_each_once }
 import ./equation { Equation, Values, mentions }
 import ./fraction { Fraction }
 import ./plan { Account, Region }
@@ -89,6 +89,17 @@ pub spec fn are_equivalent(system: [Equation?], landings: [Equation?]) -> Bool {
   }
 }
 
+// Every pool in the region is in the system, and passes on less than its own weight.
+pub spec fn settles(system: [Equation?], region: Region, values: Values) -> Bool {
+  is_closed(system, region) and values.are_weights() and every pool in 0..system.size {
+    if region.has(pool) { system[pool] is some(row) and not row.is_covered(values) }
+  }
+}
+
+spec fn none_covered(rows: [Equation], values: Values) -> Bool {
+  every row in rows { not row.is_covered(values) }
+}
+
 spec fn each_holds(rows: [Equation], values: Values) -> Bool {
   every row in rows { row.holds(values) }
 }
@@ -142,6 +153,17 @@ pub fn solve(system: [Equation?]) -> Solution {
   // They have just the same solutions as the system, in any part of it that stands by itself.
   claim are_equivalent(system, result.landings)
 
+  // Any part of the system that settles is solved.
+  claim every region: Region {
+    every values: Values {
+      if settles(system, region, values) {
+        every pool in 0..system.size {
+          if region.has(pool) { result.landings[pool] is not none }
+        }
+      }
+    }
+  }
+
   links = links_of(system)
   found = circles.find(links)
   prove every region: Region {
@@ -153,6 +175,16 @@ pub fn solve(system: [Equation?]) -> Solution {
   for number, members in found.members {
     invariant are_final(landings) and skips_nothing(system, landings)
     invariant are_equivalent(system, landings)
+    invariant every region: Region {
+      every values: Values {
+        if settles(system, region, values) {
+          every pool in 0..system.size {
+            if region.has(pool) and found.numbers[pool] < number { landings[pool] is not none }
+          }
+        }
+      }
+    }
+
     invariant every pool in 0..system.size {
       found.numbers[pool] < number or landings[pool] is none
     }
@@ -162,26 +194,52 @@ pub fn solve(system: [Equation?]) -> Solution {
     }
 
     rows = rows_of(system, members) else continue
+    prove every region: Region {
+      every values: Values {
+        if settles(system, region, values) {
+          (every pool in members { not region.has(pool) })
+            or (none_covered(rows, values)
+              and every row in rows { is_ready(row, landings, members) })
+        }
+      }
+    } by {
+      if members.first_where(pool => region.has(pool)) is some(first) {
+        prove every pool in members { region.has(pool) }
+        prove none_covered(rows, values)
+        prove every row in rows {
+          every to in 0..system.size {
+            if mentions(row.terms, to) { region.has(to) and found.numbers[to] <= number }
+          }
+        }
+      }
+    }
+
     pivots = break_circle(rows, members) catch runaway {
       runaways.push(runaway)
       continue
     }
 
     // Every member can reach all that the others charge, so they're solved together or not at all.
-    is_unsolved = rows.any(row => row.terms.any(term => {
-      term.account < system.size
-        and found.numbers[term.account] != number
-        and landings[term.account] is none
-    }))
-
-    if is_unsolved { continue }
-    prove every row in rows { is_ready(row, landings, members) }
+    if not are_ready(rows, landings, found, number) { continue }
     spec earlier = landings
     substitute_back(edit landings, pivots, members)
     proof stays_equivalent(system, earlier, landings, members, rows, pivots)
   }
 
   Solution { landings, runaways }
+}
+
+// Whether each pool that these rows name has a solution, apart from those in circle `number`.
+fn are_ready(rows: [Equation], landings: [Equation?], found: Circles, number: Size) -> Bool {
+  proved require lists_each_once(found.members, found.numbers)
+  proved require found.numbers.size == landings.size and number < found.members.size
+  claim result == every row in rows { is_ready(row, landings, found.members[number]) }
+
+  rows.all(row => row.terms.all(term => {
+    term.account >= landings.size
+      or landings[term.account] is not none
+      or found.numbers[term.account] == number
+  }))
 }
 
 // For each pool, the pools that its equation names.
@@ -211,7 +269,11 @@ spec fn are_rows_of(rows: [Equation], system: [Equation?], members: [Account]) -
 
 // Returns none if one of the members is left out.
 fn rows_of(system: [Equation?], members: [Account]) -> List<Equation>? {
-  claim if result is some(rows) { are_rows_of(rows, system, members) }
+  claim if result is some(rows) {
+    are_rows_of(rows, system, members)
+  } else {
+    any pool in members { pool < system.size and system[pool] is none }
+  }
 
   var rows = List<Equation>()
   for pool in members { rows.push(try system[pool]) }
@@ -238,7 +300,15 @@ fn break_circle(take rows: List<Equation>, members: [Account]) -> List<Equation>
     if succeeds { each_holds(result, values) == each_holds(old rows, values) }
   }
 
+  claim every values: Values {
+    if values.are_weights() and none_covered(old rows, values) { succeeds }
+  }
+
   for at, pool in members {
+    invariant every values: Values {
+      if none_covered(old rows, values) { none_covered(rows, values) }
+    }
+
     invariant every values: Values { each_holds(rows, values) == each_holds(old rows, values) }
     invariant belong_to(rows, members) and is_triangular(rows, members, at)
     invariant every account: Account {
@@ -293,7 +363,9 @@ spec fn replaces(new: Equation, row: Equation, pivot: Equation) -> Bool {
       }
     })
     and (every values: Values {
-      if row.is_covered(values) and pivot.is_covered(values) { new.is_covered(values) }
+      if row.is_covered(values) == pivot.is_covered(values) {
+        new.is_covered(values) == row.is_covered(values)
+      }
     })
     and (every values: Values {
       if pivot.holds(values) { new.holds(values) == row.holds(values) }

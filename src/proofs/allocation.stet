@@ -197,3 +197,115 @@ proof fn acceptance_follows(plan: Plan, costs: [Landing?], route: [Account], at:
 
   if at > 0 { acceptance_follows(plan, costs, route, at - 1) }
 }
+
+spec fn is_at_most(low: Ratio, high: Ratio) -> Bool {
+  low.above * high.below <= high.above * low.below
+}
+
+proof fn sums_compare(low: Ratio, high: Ratio, low_added: Ratio, high_added: Ratio) {
+  require low.below > 0, high.below > 0, low_added.below > 0, high_added.below > 0
+  require is_at_most(low, high), is_at_most(low_added, high_added)
+  claim (low.above * low_added.below + low_added.above * low.below)
+      * (high.below * high_added.below)
+    <= (high.above * high_added.below + high_added.above * high.below)
+      * (low.below * low_added.below)
+
+  mul_monotonic(low.above * high.below, high.above * low.below, low_added.below * high_added.below)
+  mul_monotonic(
+    low_added.above * high_added.below,
+    high_added.above * low_added.below,
+    low.below * high.below,
+  )
+}
+
+// Markups never lower what's passed on, and nor does raising a recipient's value.
+proof fn passed_on_grows(rules: [Rule], low: Values, high: Values) {
+  require high.are_weights()
+  require every rule in rules {
+    rule.share.numerator.value() == 0 or low.at(rule.to) <= high.at(rule.to)
+  }
+
+  claim is_at_most(passed_on(rules, :at_cost, low), passed_on(rules, :with_markups, high))
+
+  if rules.last() is some(last) {
+    before = rules[..rules.size - 1]
+    passed_on_grows(before, low, high)
+    bare = rate(last, :at_cost)
+    billed = rate(last, :with_markups)
+    low_added = Ratio { above: bare.above * low.at(last.to), below: bare.below }
+    high_added = Ratio { above: billed.above * high.at(last.to), below: billed.below }
+    charge_grows(
+      bare,
+      last.markup.numerator.value(),
+      last.markup.denominator.value(),
+      low.at(last.to),
+      high.at(last.to),
+    )
+    sums_compare(
+      passed_on(before, :at_cost, low),
+      passed_on(before, :with_markups, high),
+      low_added,
+      high_added,
+    )
+  }
+}
+
+proof fn charge_grows(share: Ratio, markup: Int, whole: Int, low: Int, high: Int) {
+  require share.above >= 0,
+    share.below > 0,
+    markup >= 0,
+    whole > 0,
+    high >= 0,
+    share.above == 0 or low <= high
+  claim share.above * low * (share.below * whole)
+    <= share.above * (whole + markup) * high * share.below
+
+  if share.above > 0 {
+    mul_monotonic(low, high, whole)
+    mul_monotonic(low * whole, high * (whole + markup), share.above * share.below)
+  }
+}
+
+proof fn bound_carries_over(value: Int, low: Ratio, high: Ratio) {
+  require low.below > 0, high.below > 0, is_at_most(low, high)
+  claim if value * low.below <= low.above { value * high.below <= high.above }
+}
+
+proof fn markups_keep_cover(pool: Int, rules: [Rule], values: Values) {
+  require values.are_weights()
+  claim if rules_cover(pool, rules, :at_cost, values) {
+    rules_cover(pool, rules, :with_markups, values)
+  }
+
+  passed_on_grows(rules, values, values)
+  bound_carries_over(
+    values.at(pool),
+    passed_on(rules, :at_cost, values),
+    passed_on(rules, :with_markups, values),
+  )
+}
+
+proof fn faultless_regions_settle(plan: Plan, balanced: [Equation?], marked_up: [Equation?]) {
+  require balanced.size == plan.pools.size, is_system_of(balanced, plan, :at_cost)
+  require marked_up.size == plan.pools.size, is_system_of(marked_up, plan, :with_markups)
+  require every pool in 0..plan.pools.size {
+    marked_up[pool] is not none
+      and (balanced[pool] is not none) == shares_total_one(plan.pools[pool].rules)
+  }
+
+  claim every region: Region {
+    every values: Values {
+      if is_faultless(plan, region, values) {
+        solver.settles(balanced, region, values) and solver.settles(marked_up, region, values)
+      }
+    }
+  } by {
+    prove every pool in 0..plan.pools.size {
+      if region.has(pool) {
+        not rules_cover(pool, plan.pools[pool].rules, :at_cost, values)
+      }
+    } by {
+      markups_keep_cover(pool, plan.pools[pool].rules, values)
+    }
+  }
+}
