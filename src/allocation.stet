@@ -55,6 +55,15 @@ pub fn allocate(plan: Plan) -> Allocation {
     }
   }
 
+  // In particular, pools that charge only each other are all rejected.
+  claim every region: Region {
+    if has_no_exit(plan, region) {
+      every pool, cost in result.costs {
+        if region.has(pool) { cost is none }
+      }
+    }
+  }
+
   // A cost that can reach none of those faults is accepted, whatever is wrong elsewhere.
   claim every region: Region {
     every values: Values {
@@ -91,6 +100,7 @@ pub fn allocate(plan: Plan) -> Allocation {
   proof figures_solve(plan, costs, :at_cost, balanced, at_cost.landings)
   proof figures_solve(plan, costs, :with_markups, marked_up, with_markups.landings)
   proof faultless_regions_settle(plan, balanced, marked_up)
+  proof traps_are_rejected(plan, costs)
   proof acceptance_follows_routes(plan, costs)
   Allocation { costs, runaways: with_markups.runaways }
 }
@@ -157,6 +167,17 @@ pub spec fn never_drains(plan: Plan, values: Values) -> Bool {
     and every pool in 0..plan.pools.size {
       rules_cover(pool, plan.pools[pool].rules, :with_markups, values)
     }
+}
+
+// Each rule of the region's pools charges one of those pools, or is for 0%.
+pub spec fn has_no_exit(plan: Plan, region: Region) -> Bool {
+  every number, pool in plan.pools {
+    every rule in pool.rules {
+      if region.has(number) and rule.share.numerator.value() > 0 {
+        rule.to < plan.pools.size and region.has(rule.to)
+      }
+    }
+  }
 }
 
 // The region's pools charge only each other and companies, and each one's shares total one. With

@@ -309,3 +309,59 @@ proof fn faultless_regions_settle(plan: Plan, balanced: [Equation?], marked_up: 
     }
   }
 }
+
+proof fn passed_on_is_not_negative(rules: [Rule], values: Values) {
+  require values.are_weights()
+  claim passed_on(rules, :with_markups, values).above >= 0
+
+  if rules.size > 0 { passed_on_is_not_negative(rules[..rules.size - 1], values) }
+}
+
+// Gives a weight of 1 to each accepted pool in the region, and 0 to every other account.
+spec fn accepted_in(region: Region, costs: [Landing?]) -> Values {
+  claim result.are_weights() and result.listed.size == costs.size and result.others == 0
+  claim every pool in 0..costs.size {
+    result.at(pool) == if region.has(pool) and costs[pool] is not none { 1 } else { 0 }
+  }
+
+  Values {
+    listed: range_list(0, costs.size)
+      .map(pool => if region.has(pool) and costs[pool] is not none { 1 } else { 0 }),
+    others: 0,
+  }
+}
+
+// If some pools with no exit were accepted, they'd pass all that they have to each other.
+proof fn traps_are_rejected(plan: Plan, costs: [Landing?]) {
+  require charges_only_accepted(plan, costs)
+  require every pool in 0..costs.size {
+    if costs[pool] is some(landing) { is_sound(landing, plan, pool) }
+  }
+
+  claim every region: Region {
+    if has_no_exit(plan, region) {
+      every pool in 0..costs.size {
+        if region.has(pool) { costs[pool] is none }
+      }
+    }
+  } by {
+    weights = accepted_in(region, costs)
+    prove every pool in 0..costs.size {
+      rules_cover(pool, plan.pools[pool].rules, :with_markups, weights)
+    } by {
+      rules = plan.pools[pool].rules
+      if weights.at(pool) == 0 {
+        passed_on_is_not_negative(rules, weights)
+      } else {
+        passed_on_grows(rules, all_ones(), weights)
+        bound_carries_over(
+          1,
+          passed_on(rules, :at_cost, all_ones()),
+          passed_on(rules, :with_markups, weights),
+        )
+      }
+    }
+
+    prove never_drains(plan, weights)
+  }
+}
