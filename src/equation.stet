@@ -5,8 +5,8 @@
 //
 // The claims here give each account an arbitrary value, and say that a pool is *covered* if what it
 // passes on is worth at least its own value. Each step keeps a pool covered, for all values at
-// once. What a user relies on follows from that one fact, by choosing
-// the values (see allocation.stet).
+// once. It also keeps one uncovered, and neither adds a solution nor loses one. What a user relies
+// on follows from those facts, by choosing the values (see allocation.stet).
 import big { Nat }
 import ./fraction { Fraction, divide_exactly }
 import ./plan { Account, Rule, charges }

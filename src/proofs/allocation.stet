@@ -1,5 +1,5 @@
-// The solver only promises that its answers are covered whenever its system is. These lemmas get
-// each of `allocate`'s claims from that, by choosing the values.
+// The solver's claims are about a system of equations. These lemmas turn them into `allocate`'s
+// claims about the rules, by choosing the values.
 part of allocation
 
 // What `allocate` claims of one accepted cost.
