@@ -240,20 +240,30 @@ pub fn Equation.position_of(self, account: Account) -> Size? {
   if at < @terms.size and @terms[at].account == account { at } else { none }
 }
 
+pub spec fn Equation.has_share(self, account: Int, share: Fraction) -> Bool {
+  (mentions(@terms, account) or share.numerator.value() == 0) and every term in @terms {
+    if term.account == account { share.is_ratio(term.parts.value(), @whole.value()) }
+  }
+}
+
+pub spec fn Equation.has_total(self, total: Fraction) -> Bool {
+  total.is_ratio(@terms.sum(term => term.parts.value()), @whole.value())
+}
+
 // How much of each unit goes to this account.
 pub fn Equation.share_of(self, account: Account) -> Fraction {
-  claim every term in @terms {
-    if term.account == account {
-      result.numerator.value() * @whole.value() == term.parts.value() * result.denominator.value()
-    }
-  }
+  claim @has_share(account, result)
 
   at = @position_of(account) else return Fraction.of(0)
   Fraction(@terms[at].parts, @whole)
 }
 
 // How much of each unit goes to all the accounts together.
-pub fn Equation.total(self) -> Fraction { Fraction(@total_parts(), @whole) }
+pub fn Equation.total(self) -> Fraction {
+  claim @has_total(result)
+
+  Fraction(@total_parts(), @whole)
+}
 
 pub fn Equation.total_parts(self) -> Nat {
   claim result.value() == @terms.sum(term => term.parts.value())

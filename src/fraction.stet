@@ -5,10 +5,13 @@ import big { Nat }
 pub type Fraction { pub readonly numerator: Nat, pub readonly denominator: Nat }
   claim @denominator.value() > 0
 
+pub spec fn Fraction.is_ratio(self, above: Int, below: Int) -> Bool {
+  @numerator.value() * below == above * @denominator.value()
+}
+
 pub fn Fraction.new(numerator: Nat, denominator: Nat) -> Fraction {
   require not denominator.is_zero()
-  claim result.numerator.value() * denominator.value()
-    == numerator.value() * result.denominator.value()
+  claim result.is_ratio(numerator.value(), denominator.value())
 
   common = numerator.gcd(denominator)
   Fraction {
@@ -96,11 +99,24 @@ pub fn Fraction.rate_text(self) -> Text {
 
 // The digits of the percentage, and whether they're exact.
 fn Fraction.rounded_percent(self, places: Size, rounding: Rounding) -> (Text, Bool) {
-  scaled = @numerator.mul(power_of_ten(places + 2))
-  division = scaled.div_rem(@denominator) else panic("a denominator is never zero")
-  rounds_up = rounding is :nearest and division.remainder.shl(1).compare(@denominator) >= 0
-  rounded = if rounds_up { division.quotient.add(Nat.from_u64(1)) } else { division.quotient }
+  (rounded, is_exact) = @rounded_times(power_of_ten(places + 2), rounding)
   digits = rounded.decimal().pad_start(places + 1, '0')
   point = digits.size - places
-  ("{digits[..point]}.{digits[point..]}", division.remainder.is_zero())
+  ("{digits[..point]}.{digits[point..]}", is_exact)
+}
+
+// The fraction times `scale`, as a whole number, and whether that's exact.
+fn Fraction.rounded_times(self, scale: Nat, rounding: Rounding) -> (Nat, Bool) {
+  // The error is in units of 1 / denominator.
+  spec error = result.0.value() * @denominator.value() - @numerator.value() * scale.value()
+  claim result.1 == (error == 0)
+  claim match rounding {
+    :nearest => -@denominator.value() < 2 * error <= @denominator.value()
+    :down => -@denominator.value() < error <= 0
+  }
+
+  division = @numerator.mul(scale).div_rem(@denominator) else panic("a denominator is never zero")
+  rounds_up = rounding is :nearest and division.remainder.shl(1).compare(@denominator) >= 0
+  rounded = if rounds_up { division.quotient.add(Nat.from_u64(1)) } else { division.quotient }
+  (rounded, division.remainder.is_zero())
 }

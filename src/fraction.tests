@@ -39,3 +39,15 @@ test "a rate reads back as the same value" (numerator: u64, below: u32) {
   rate = Fraction.of(numerator, u64(below) + 1)
   expect Fraction.parse(rate.rate_text()) == rate
 }
+
+test "a percentage shows the nearest millionth, or the one below" (numerator: u32, below: u32) {
+  denominator = Int(below) + 1
+  scaled = Int(numerator) * 1_000_000
+  (rounding, millionths) = each(
+    (Rounding.nearest, (2 * scaled + denominator) / (2 * denominator)),
+    (Rounding.down, scaled / denominator),
+  )
+  mark = if scaled % denominator == 0 { "" } else { "~" }
+  expect Fraction.of(numerator, u64(denominator)).percent_text(rounding)
+    == "{mark}{millionths / 10_000}.{(millionths % 10_000).zero_pad(4)}%"
+}

@@ -47,24 +47,63 @@ pub fn check(plan: Plan, file: Str) -> Report {
   Report { text, is_accepted: accepted == plan.pools.size }
 }
 
+// A line of an accepted cost's table, before it's rounded.
+data Row { label: Text, share: Fraction, billed: Fraction }
+
 fn landing_table(plan: Plan, landing: Landing) -> Text {
-  var rows: List<List<Text>> = [["  lands at", "share", "with markups", "exact share"]]
-  for term in landing.at_cost.terms {
-    rows.push(
-      table_row(
-        plan.name_of(term.account),
-        landing.at_cost.share_of(term.account),
-        landing.with_markups.share_of(term.account),
-      )
-    )
+  claim any rows_of(given, figures) returned rows {
+    identical(given, plan)
+      and identical(figures, landing)
+      and any unicode.format_table(cells, _) returned table {
+        result == table
+          and cells.size == rows.size + 1
+          and every at, row in rows { cells[at + 1] == row.cells() }
+      }
   }
 
-  rows.push(table_row("(total)", landing.at_cost.total(), landing.with_markups.total()))
-  unicode.format_table(rows, [:left, :right, :right, :left])
+  heading: List<Text> = ["  lands at", "share", "with markups", "exact share"]
+  cells = [heading] + rows_of(plan, landing).map(row => row.cells())
+  unicode.format_table(cells, [:left, :right, :right, :left])
 }
 
-fn table_row(label: Str, share: Fraction, billed: Fraction) -> List<Text> {
-  ["  {label}", share.percent_text(), billed.percent_text(), share.exact_text()]
+fn rows_of(plan: Plan, landing: Landing) -> List<Row> {
+  // Each company that bears a share has a row, with its own name and figures. The totals are last.
+  claim result.size == landing.at_cost.terms.size + 1
+  claim every at, term in landing.at_cost.terms {
+    is_row_for(result[at], term.account, plan, landing)
+  }
+
+  claim result.last() is some(totals)
+    and landing.at_cost.has_total(totals.share)
+    and landing.with_markups.has_total(totals.billed)
+
+  var rows = List<Row>()
+  for term in landing.at_cost.terms {
+    rows.push(Row {
+      label: plan.name_of(term.account),
+      share: landing.at_cost.share_of(term.account),
+      billed: landing.with_markups.share_of(term.account),
+    })
+  }
+
+  rows.push(Row {
+    label: "(total)",
+    share: landing.at_cost.total(),
+    billed: landing.with_markups.total(),
+  })
+
+  rows
+}
+
+spec fn is_row_for(row: Row, account: Int, plan: Plan, landing: Landing) -> Bool {
+  (account < plan.pools.size
+      or plan.companies.get(account - plan.pools.size) is some(name) and row.label == name)
+    and landing.at_cost.has_share(account, row.share)
+    and landing.with_markups.has_share(account, row.billed)
+}
+
+fn Row.cells(self) -> List<Text> {
+  ["  {@label}", @share.percent_text(), @billed.percent_text(), @share.exact_text()]
 }
 
 fn markup_line(markup: Markup) -> Text {
