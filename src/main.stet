@@ -24,7 +24,25 @@ data Options { file: cli.FileOrDash }
 Options is cli.Cli { file as "FILE" }
 
 fn main() -> u8 {
+  claim any check_file(_) returned code { result == code } or cli.report called
+
   options = cli.read<Options>("recharge") catch e { return cli.report(e) }
+  check_file(options)
+}
+
+fn check_file(options: Options) -> u8 {
+  // The plan that's checked is the one that was read.
+  claim before report.check(checked, _) {
+    last parser.parse(_) returned read and identical(read, checked)
+  }
+
+  // It only exits with 0 or 1 after printing the whole report, and with 0 only if that accepts all.
+  claim if result <= 1 {
+    any report.check(_, _) returned checked {
+      (result == 0) == checked.is_accepted and io.printed() == checked.text().bytes
+    }
+  }
+
   file = printf.replace_control_chars(options.file.text())
   bytes = io.reader_or_stdin(options.file.path()).read_all() catch e {
     return io.report(bad_input_code, "recharge: {e}")
@@ -44,7 +62,8 @@ fn main() -> u8 {
   }
 
   outcome = report.check(plan, file)
-  io.with_stdout(add => add(outcome.text)) catch e {
+  text = outcome.text()
+  io.with_stdout(add => add(text)) catch e {
     return io.report(lost_output_code, "recharge: the report is incomplete: {e}")
   }
 

@@ -57,5 +57,5 @@ test "a damaged file is refused or gets a verdict" (position: u16, new_byte: u8?
   }
 
   outcome = report.check(plan, "file")
-  expect outcome.is_accepted == not outcome.text.contains(": error: ")
+  expect outcome.is_accepted == not outcome.text().contains(": error: ")
 }

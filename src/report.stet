@@ -7,44 +7,72 @@ import ./plan { Plan, Rule }
 import ./problems { Circle, Fault, Problem }
 import ./warnings { Warning }
 
-pub data Report { text: Text, is_accepted: Bool }
+// `verdicts` has a paragraph for each cost, and `findings` has the errors and warnings.
+pub data Report { verdicts: List<Text>, findings: Text, summary: Text, is_accepted: Bool }
+
+pub fn Report.text(self) -> Text {
+  claim result == @verdicts.join("") + @findings + @summary
+
+  "{@verdicts.join("")}{@findings}{@summary}"
+}
 
 // `file` is what the messages call the file that the plan came from.
 pub fn check(plan: Plan, file: Str) -> Report {
+  spec costs = allocation.allocate(plan).costs
+
+  // Each pool gets its own verdict, in order, and if that's "accepted", its own table.
+  claim result.verdicts.size == plan.pools.size
+  claim every number, pool in plan.pools {
+    match costs[number] {
+      some(landing) => result.verdicts[number].starts_with(
+        "{pool.name}: accepted\n".bytes + landing_table(plan, landing).bytes
+      )
+      none => result.verdicts[number].starts_with("{pool.name}: rejected, ")
+    }
+  }
+
+  claim result.summary.starts_with(
+    decimal_with_commas(costs.count(cost => cost is not none))
+      + " of "
+      + decimal_with_commas(costs.size)
+      + " cost"
+  )
+  claim result.is_accepted == every cost in costs { cost is not none }
+
   allocated = allocation.allocate(plan)
   added = markups.split(plan, allocated.costs)
   found = problems.find(plan, allocated.runaways)
   causes = problems.causes(plan, found)
 
-  var text = ""
+  var verdicts = List<Text>()
   for number, pool in plan.pools {
     // The solver and the search for problems reach their verdicts separately.
-    match (allocated.costs[number], causes[number]) {
+    verdicts.push(match (allocated.costs[number], causes[number]) {
       (some(landing), none) => {
-        text.add("{pool.name}: accepted\n{landing_table(plan, landing)}")
-        text.add("{markup_line(added[number] else panic("an accepted cost has its markups"))}\n")
+        markup = added[number] else panic("an accepted cost has its markups")
+        "{pool.name}: accepted\n{landing_table(plan, landing)}{markup_line(markup)}\n"
       }
-      (none, some(at)) => text.add(
-        "{pool.name}: rejected, because of the {title(found[at].fault)} at line {found[at].line}\n\n"
-      )
+      (none, some(at)) => "{pool.name}: rejected, because of the {title(found[at].fault)} at line {found[at].line}\n\n"
       else => panic("a cost is rejected exactly when it can reach a problem")
-    }
+    })
   }
 
+  var findings = ""
   for problem in found {
-    text.add("{file}:{problem.line}: error: {title(problem.fault)}: {explain(plan, problem)}\n")
+    findings.add("{file}:{problem.line}: error: {title(problem.fault)}: {explain(plan, problem)}\n")
   }
 
   warned = warnings.find(plan)
   for warning in warned {
-    text.add("{file}:{warning.first_rule().line}: warning: {warning_text(plan, warning)}\n")
+    findings.add("{file}:{warning.first_rule().line}: warning: {warning_text(plan, warning)}\n")
   }
 
   accepted = allocated.costs.count(cost => cost is not none)
-  text.add("{accepted.with_commas()} of {plan.pools.size.with_noun("cost", "costs")} accepted, ")
-  text.add("{found.size.with_noun("error", "errors")}, ")
-  text.add("{warned.size.with_noun("warning", "warnings")}\n")
-  Report { text, is_accepted: accepted == plan.pools.size }
+  var summary =
+    "{accepted.with_commas()} of {plan.pools.size.with_noun("cost", "costs")} accepted, "
+  summary.add("{found.size.with_noun("error", "errors")}, ")
+  summary.add("{warned.size.with_noun("warning", "warnings")}\n")
+  Report { verdicts, findings, summary, is_accepted: accepted == plan.pools.size }
 }
 
 // A line of an accepted cost's table, before it's rounded.

@@ -7,7 +7,7 @@ fn text_between(text: Str, opening: Str, closing: Str) -> Text {
 }
 
 fn runaway_reason(rules: [Str]) -> Text {
-  text_between(check(plan_with(rules), "file").text, ", as ", "\n")
+  text_between(check(plan_with(rules), "file").text(), ", as ", "\n")
 }
 
 test "what comes back round a circle is rounded down" {
@@ -23,7 +23,7 @@ test "it's a part of what enters the pool, which may be less than the pool charg
 test "at least as much comes back round a runaway circle as its message says" {
   var limited_count = 0
   for group in many_plans() {
-    for line in check(parser.parse(group.source()), "file").text.lines() {
+    for line in check(parser.parse(group.source()), "file").text().lines() {
       if not line.contains("error: runaway circle") { continue }
       name = text_between(line, "% of what enters ", " comes back")
       expect text_between(line, "never settle in ", ", as ").split_text(", ").has(name)
