@@ -68,11 +68,18 @@ fn declare(edit lines: Map<Text, Int>, name: Str, line: Int) {
 }
 
 fn Draft.resolve(self) -> Plan {
+  proved require every pool in @pools { pool.rules.is_empty() }
+
+  // No rule is dropped or repeated when the names are looked up.
+  claim if succeeds { rule_count(result) == @rules.size }
+
   var accounts = Map<Text, Account>()
   for number, name in @pools.map(pool => pool.name) + @companies { accounts[name] = number }
 
   var resolved = Plan { pools: @pools, companies: @companies }, mistakes = List<Mistake>()
-  for (line, written) in @rules {
+  for at, (line, written) in @rules {
+    invariant rule_count(resolved) + mistakes.size == at
+
     add_rule(edit resolved, accounts, line, written) catch e {
       mistakes.push(Mistake { line, message: e.message })
     }
@@ -87,7 +94,11 @@ fn Draft.resolve(self) -> Plan {
   resolved
 }
 
+spec fn rule_count(plan: Plan) -> Int { plan.pools.sum(pool => pool.rules.size) }
+
 fn add_rule(edit resolved: Plan, accounts: Map<Text, Account>, line: Int, rule: WrittenRule) {
+  claim rule_count(resolved) == rule_count(old resolved) + if succeeds { 1 } else { 0 }
+
   from = look_up(accounts, rule.from)
   if not resolved.is_pool(from) {
     fail BadLine { message: "\"{rule.from}\" is a company, and only a pool can charge costs out" }

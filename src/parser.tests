@@ -1,3 +1,6 @@
+import random
+import ./model { Model }
+
 fn mistakes_in(text: Str) -> List<Text> {
   _ = parse(text) catch e {
     return e.all.map(mistake => "{mistake.line}: {mistake.message}")
@@ -107,4 +110,31 @@ test "a rule goes from a declared pool to a declared account" {
 
 test "a file with nothing to check doesn't pass" {
   expect mistakes_in(each("", "# nothing", "company UK")) == ["1: there are no pools to check"]
+}
+
+test "every rule is read as written, in any order and layout" (seed: u64) {
+  group = Model(seed)
+  var rng = random.new(seed), lines = group.source().lines()
+  rng.shuffle(edit lines)
+
+  var text = ""
+  for line in lines {
+    text.add(line.replace(" ", [" ", "\t", "  ", "\u{a0}"][rng.below(4)]))
+    text.add(["", " ", "#", " # rule x: 1% of P0 to P0", " # \"", " # \\"][rng.below(6)])
+    text.add(["\n", "\r\n", "\n\n", "\n# pool P0\n"][rng.below(4)])
+  }
+
+  read = parse(text)
+  expect read.pools.size == group.pool_count() and read.companies.size == group.company_count
+  expect read.pools.sum(pool => pool.rules.size) == group.charges.size
+  for number, charge in group.charges {
+    pool = read.pools.first_where(pool => pool.name == group.name_of(charge.from))
+      else panic("the pool is read")
+    rule = pool.rules.first_where(rule => rule.name == "{number}") else panic("the rule is read")
+    expect read.name_of(rule.from) == pool.name
+      and read.name_of(rule.to) == group.name_of(charge.to)
+    expect rule.share == Fraction.of(u64(charge.weight), u64(group.wholes[charge.from]))
+    expect rule.markup == Fraction.of(u64(charge.markup_percent), 100)
+    expect text.lines()[rule.line - 1].replace("\u{a0}", " ").words().get(1) == "{number}:"
+  }
 }
