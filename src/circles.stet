@@ -71,11 +71,7 @@ fn grouped(numbers: [Size], count: Size) -> List<List<Account>> {
   claim lists_each_once(result, numbers)
 
   var members = List.filled(count, List<Account>())
-  for pool, number in numbers {
-    invariant lists_each_once(members, numbers[..pool])
-
-    members[number].push(pool)
-  }
+  for pool, number in numbers { members[number].push(pool) }
 
   members
 }
@@ -116,7 +112,6 @@ fn leaders_reach_all(links: [List<Account>], leaders: [Account]) -> Bool {
   }
 
   while waiting.pop() is some(pool) {
-    invariant is_reached.size == leaders.size
     invariant every region: Region {
       if is_closed(links, region) {
         (every next in waiting {

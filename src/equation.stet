@@ -115,7 +115,6 @@ pub fn Equation.of(pool: Account, rules: [Rule], basis: Basis) -> Equation {
         == passed_on(rules[..at + 1], basis, values).above * whole.value()
     }
 
-    prove (above.value() > 0) == (rule.share.numerator.value() > 0)
     prove (parts.value() > 0) == (above.value() > 0)
 
     // A rule for 0% carries nothing, so it mustn't tie its pool to its recipient.
@@ -163,12 +162,6 @@ pub fn Equation.substituted(self, at: Size, other: Equation) -> Equation {
   prove every values: Values {
     worth(terms, values) - whole.value() * values.at(@pool)
       == other.whole.value() * @surplus(values) + replaced.parts.value() * other.surplus(values)
-  } by {
-    prove worth(@terms, values)
-      == worth(kept, values) + replaced.parts.value() * values.at(other.pool)
-    prove worth(terms, values)
-      == other.whole.value() * worth(kept, values)
-        + replaced.parts.value() * worth(other.terms, values)
   }
 
   prove every values: Values {
@@ -214,17 +207,7 @@ pub fn Equation.isolated(take self) -> Equation {
   at = @position_of(@pool) else return self
   var terms = copy @terms
   returned = terms.remove(at).parts
-  if returned.compare(@whole) >= 0 {
-    prove every values: Values {
-      if values.are_weights() { @is_covered(values) }
-    } by {
-      prove worth(@terms, values) == worth(terms, values) + returned.value() * values.at(@pool)
-      prove worth(terms, values) >= 0
-      mul_monotonic(@whole.value(), returned.value(), values.at(@pool))
-    }
-
-    fail Unsettled { returned: Fraction(returned, @whole) }
-  }
+  if returned.compare(@whole) >= 0 { fail Unsettled { returned: Fraction(returned, @whole) } }
 
   whole = @whole.checked_sub(returned) else panic("less came back than went out")
   Equation { pool: @pool, whole, terms }

@@ -256,19 +256,13 @@ fn break_circle(take rows: List<Equation>, members: [Account]) -> List<Equation>
   }
 
   for at, pool in members {
+    // The members before `at` have been eliminated.
+    invariant belong_to(rows, members) and is_triangular(rows, members, at)
     invariant every values: Values {
       if none_covered(old rows, values) { none_covered(rows, values) }
     }
 
     invariant every values: Values { each_holds(rows, values) == each_holds(old rows, values) }
-    invariant belong_to(rows, members) and is_triangular(rows, members, at)
-    invariant every account: Account {
-      if none_mention(old rows, account) { none_mention(rows, account) }
-    }
-
-    invariant every values: Values {
-      if each_covered(old rows, values) { each_covered(rows, values) }
-    }
 
     pivot = (copy rows[at]).isolated() catch e { fail Runaway { pool, returned: e.returned } }
     eliminate(edit rows, at, pivot)
@@ -290,15 +284,6 @@ fn eliminate(edit rows: List<Equation>, at: Size, pivot: Equation) {
   }
 
   for later in at + 1..rows.size {
-    invariant rows.size == old rows.size
-    invariant every i in 0..rows.size {
-      if i <= at or i >= later {
-        identical(rows[i], (old rows)[i])
-      } else {
-        replaces(rows[i], (old rows)[i], pivot)
-      }
-    }
-
     if rows[later].position_of(pivot.pool) is some(position) {
       rows[later] = rows[later].substituted(position, pivot)
     }

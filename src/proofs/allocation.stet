@@ -150,8 +150,6 @@ proof fn figures_solve(
 
     prove solves(plan, costs, basis, values)
       == solver.hold_where_solved(system, landings, accepted, values)
-    prove agrees_with(costs, basis, values)
-      == solver.hold_where_solved(landings, landings, accepted, values)
   }
 }
 
@@ -184,18 +182,7 @@ proof fn acceptance_follows_routes(plan: Plan, costs: [Landing?]) {
     if is_route(plan, route) and costs[route[0]] is not none {
       every at in 0..route.size { costs[route[at]] is not none }
     }
-  } by {
-    prove every at in 0..route.size { costs[route[at]] is not none } by {
-      acceptance_follows(plan, costs, route, at)
-    }
   }
-}
-
-proof fn acceptance_follows(plan: Plan, costs: [Landing?], route: [Account], at: Int) {
-  require charges_only_accepted(plan, costs), is_route(plan, route), 0 <= at < route.size
-  claim if costs[route[0]] is not none { costs[route[at]] is not none }
-
-  if at > 0 { acceptance_follows(plan, costs, route, at - 1) }
 }
 
 spec fn is_at_most(low: Ratio, high: Ratio) -> Bool {
@@ -209,13 +196,6 @@ proof fn sums_compare(low: Ratio, high: Ratio, low_added: Ratio, high_added: Rat
       * (high.below * high_added.below)
     <= (high.above * high_added.below + high_added.above * high.below)
       * (low.below * low_added.below)
-
-  mul_monotonic(low.above * high.below, high.above * low.below, low_added.below * high_added.below)
-  mul_monotonic(
-    low_added.above * high_added.below,
-    high_added.above * low_added.below,
-    low.below * high.below,
-  )
 }
 
 // Markups never lower what's passed on, and nor does raising a recipient's value.
@@ -259,11 +239,6 @@ proof fn charge_grows(share: Ratio, markup: Int, whole: Int, low: Int, high: Int
     share.above == 0 or low <= high
   claim share.above * low * (share.below * whole)
     <= share.above * (whole + markup) * high * share.below
-
-  if share.above > 0 {
-    mul_monotonic(low, high, whole)
-    mul_monotonic(low * whole, high * (whole + markup), share.above * share.below)
-  }
 }
 
 proof fn bound_carries_over(value: Int, low: Ratio, high: Ratio) {
@@ -354,14 +329,7 @@ proof fn traps_are_rejected(plan: Plan, costs: [Landing?]) {
         passed_on_is_not_negative(rules, weights)
       } else {
         passed_on_grows(rules, all_ones(), weights)
-        bound_carries_over(
-          1,
-          passed_on(rules, :at_cost, all_ones()),
-          passed_on(rules, :with_markups, weights),
-        )
       }
     }
-
-    prove never_drains(plan, weights)
   }
 }

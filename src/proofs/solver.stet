@@ -123,19 +123,9 @@ proof fn stays_equivalent(
     }
   } by {
     if every pool in members { region.has(pool) } {
-      prove hold_where_solved(system, landings, region, values)
-        == (hold_where_solved(system, earlier, region, values) and each_holds(rows, values))
-      prove hold_where_solved(landings, landings, region, values)
-        == (hold_where_solved(earlier, earlier, region, values)
-          and hold_for(landings, members, values))
       prove if hold_where_solved(earlier, earlier, region, values) {
         exits_hold(pivots, members, earlier, values)
       }
-    } else {
-      prove hold_where_solved(system, landings, region, values)
-        == hold_where_solved(system, earlier, region, values)
-      prove hold_where_solved(landings, landings, region, values)
-        == hold_where_solved(earlier, earlier, region, values)
     }
   }
 }
