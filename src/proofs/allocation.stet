@@ -333,3 +333,19 @@ proof fn traps_are_rejected(plan: Plan, costs: [Landing?]) {
     }
   }
 }
+
+// Shows that `is_faultless` can be met, by a pool that gets half of its charges back at 150%.
+pub proof fn a_circle_can_be_faultless(plan: Plan, back: Rule, out: Rule) {
+  require plan.pools.size == 1, plan.pools[0].rules == [back, out], back.to == 0, out.to == 1
+  require every rule in [back, out] {
+    every fraction in [rule.share, rule.markup] {
+      fraction.numerator.value() == 1 and fraction.denominator.value() == 2
+    }
+  }
+
+  claim is_faultless(
+    plan,
+    Region { listed: [true], others: false },
+    Values { listed: [1], others: 0 },
+  )
+}
