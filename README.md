@@ -60,20 +60,48 @@ These are proved for any rules, once they've been read (see `allocate` in src/al
 
 - An accepted cost lands only at companies, each listed once, and leaving markups aside, its shares
   add up to exactly one.
-- Whenever the rules' simultaneous equations have a solution, an accepted cost's shares agree with
-  it exactly, and so do its amounts with markups.
-- The cost of a pool whose own shares don't total 100% is never accepted.
-- No accepted cost is trapped or inflated without end. That is, if the pools can be weighted so that
-  no round of charges lowers the weighted money in them, every pool with a positive weight is rejected.
+- The accepted costs' shares are the one and only solution of their pools' simultaneous equations,
+  and so are their amounts with markups, whatever is wrong with the other pools.
+- A cost that can reach a leak or a double charge is never accepted, even if the two cancel out.
+  Nor is one that can reach any other rejected pool.
+- No accepted cost is trapped or inflated without end. Pools that charge only each other are all
+  rejected. And if the pools can be weighted so that no round of charges lowers the weighted money
+  in them, every pool with a positive weight is rejected.
+- A cost is accepted if each pool that it can reach charges out exactly 100%, and their charges
+  settle. Settling means that those pools can be weighted so that each, with its markups, passes
+  on less than its own weight.
 
-The proofs cover runs that finish. Two things are checked on every run, and would stop it: that
-reducing a fraction leaves no remainder, and that the rejected costs are exactly those that can
-reach a reported error.
+These are proved of the report (see src/report.stet, and `check_file` in src/main.stet):
 
-The rest is only tested. A separate model, which uses determinants on thousands of generated plans,
-checks that sound costs are accepted, that a cost which reaches another pool's leak or double charge
-is rejected, which rules are named for circles and stacked markups, and how much markup falls on the
-cost itself. Examples check reading the file, the other warning, and the report's wording and rounding.
+- Each pool is called accepted or rejected just as it was found to be, and the count of accepted
+  costs is right.
+- An accepted cost's table has a row for each company that bears a share of it, made from that
+  company's name and exact figures, and then a row made from the exact totals.
+- A check exits with 0 or 1 only after printing the whole report, and with 0 only if every cost is
+  accepted. It exits with 1 only if one isn't.
+
+Two smaller steps are proved too: looking up names doesn't change the number of rules, and the
+division behind a percentage rounds correctly.
+
+The proofs cover runs that finish, and it isn't proved that every run does. These are checked on
+every run, and would stop it:
+
+- Reducing a fraction leaves no remainder.
+- The graph library's circles really are circles, and come after those that they charge.
+- The rejected costs are exactly those that can reach a reported error.
+- What's billed for a cost covers that cost and the markups on it.
+
+The rest is only tested. A separate model uses determinants, on thousands of generated plans of up
+to six pools and four companies. Besides the verdicts and figures, it checks:
+
+- which errors and warnings are found, and which rules are named for circles and warnings
+- that at least as much comes back round a runaway circle as its message says
+- how much markup falls on the cost itself
+- the tables as they're printed: their digits, their columns, and that only the companies
+  listed are billed anything
+- that each rule is read as it was written, in any order and layout
+
+Examples check malformed files, and the wording of the report.
 
 ## Size
 
