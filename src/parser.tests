@@ -69,6 +69,17 @@ test "a stray break at either end of a line hides nothing, and is accepted" {
   expect parse("{mark}pool A # x{mark}\r\n{mark}\ncompany B{mark}") == parse("pool A\n\ncompany B")
 }
 
+test "a name with a # in it isn't cut short there" {
+  line = each(
+    "rule a: 100% of IT to Shop#2 plus 5%",
+    "rule a: 100% of IT to Shop #2 plus 5%",
+    "rule a: 100% of IT to Shop# plus 5%",
+    "pool Team#2, HR",
+  )
+  expect mistakes_in("pool IT\ncompany Shop\n{line}\n")
+    == ["3: put quotes around a name that has a # in it, or a space on each side of a comment's #"]
+}
+
 test "a keyword can be a name" {
   expect mistakes_in("pool of\ncompany plus\nrule rule: 100% of of to plus plus 1%") == []
 }
