@@ -80,6 +80,38 @@ test "a name with a # in it isn't cut short there" {
     == ["3: put quotes around a name that has a # in it, or a space on each side of a comment's #"]
 }
 
+// Every way to join up to five of these characters, with no space at either end.
+fn names_from(characters: [Str]) -> List<Text> {
+  var names: List<Text> = [""]
+  for _ in 0..5 {
+    names = names.flat_map(name => characters.map(last => "{name}{last}")) + [""]
+  }
+
+  names.filter(name => not name.is_empty() and unicode.trim(name) == name)
+}
+
+// Reads a file that has `name` in place of each ?, or returns none if that's refused.
+fn read_with(template: Str, name: Str) -> Plan? {
+  parse(template.replace("?", name)) catch _ { return none }
+}
+
+test "forgetting a name's quotes never changes what a file means" {
+  template = each(
+    "company ?\npool IT\nrule a: 100% of IT to ? plus 5%",
+    "company UK\npool ?, HR\nrule a: 100% of HR to ?",
+    "company UK\npool IT\nrule ?: 100% of IT to UK",
+  )
+  for name in names_from(["A", "1", "-", "#", " ", "\u{a0}"]) {
+    words = unicode.words(name)
+
+    // A # that stands by itself begins a comment.
+    if words.has("#") { continue }
+    bare = read_with(template, name)
+    needs_quotes = words.size > 1 or name.has('#')
+    expect bare == read_with(template, "\"{name}\"") or (needs_quotes and bare is none)
+  }
+}
+
 test "a keyword can be a name" {
   expect mistakes_in("pool of\ncompany plus\nrule rule: 100% of of to plus plus 1%") == []
 }
