@@ -27,8 +27,9 @@ if the report can't be written. Give `-` as the file to read standard input.
   To split a cost such as rent among several pools, make it a pool too.
 - A **rule** has a name, a share, and perhaps a markup. Write either as `12.5%` or `1/3`.
 
-Lines may come in any order, and `#` begins a comment. Put quotes around a name that has a space, a
-comma, a colon or a `#` in it.
+Lines may come in any order. Put quotes around a name that has a space, a comma, a colon or a `#` in
+it. Any other `#` begins a comment, and needs a space on each side if it follows other text, so that
+`Shop #2` isn't read as `Shop`.
 
 ## Reading the report
 

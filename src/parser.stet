@@ -129,8 +129,17 @@ fn tokenize(line: Str) -> List<Token> {
 
   var scanner = scan.new(line), tokens = List<Token>()
   loop {
-    _ = scanner.eat_chars_while(c => c.is_space())
-    if scanner.is_at_end() or scanner.eat("#") { return tokens }
+    gap = scanner.eat_chars_while(c => c.is_space())
+    if scanner.is_at_end() { return tokens }
+    if scanner.eat("#") {
+      // After other text, a # that touches a word may be part of a name, as in Shop#2 or Shop #2.
+      stands_alone = not gap.is_empty() and (scanner.peek() else ' ').is_space()
+      if tokens.is_empty() or stands_alone { return tokens }
+      fail BadLine {
+        message: "put quotes around a name that has a # in it, or a space on each side of a comment's #",
+      }
+    }
+
     tokens.push(next_token(edit scanner))
   }
 }

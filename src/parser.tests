@@ -80,6 +80,12 @@ test "a name with a # in it isn't cut short there" {
     == ["3: put quotes around a name that has a # in it, or a space on each side of a comment's #"]
 }
 
+test "a comment's # has to stand by itself, unless it begins the line" {
+  rule = "pool IT\ncompany UK\nrule a: 100% of IT to UK plus 5%"
+  expect parse(rule + each(" #", "\t#\tx", " # #2", "\n#x", "\n  ####")) == parse(rule)
+  expect mistakes_in(rule + each("#", "# x", " #x")).map(text => text[..2]) == ["3:"]
+}
+
 // Every way to join up to five of these characters, with no space at either end.
 fn names_from(characters: [Str]) -> List<Text> {
   var names: List<Text> = [""]
@@ -163,7 +169,7 @@ test "every rule is read as written, in any order and layout" (seed: u64) {
   var text = ""
   for line in lines {
     text.add(line.replace(" ", [" ", "\t", "  ", "\u{a0}"][rng.below(4)]))
-    text.add(["", " ", "#", " # rule x: 1% of P0 to P0", " # \"", " # \\"][rng.below(6)])
+    text.add(["", " ", " #", " # rule x: 1% of P0 to P0", " # \"", " # \\"][rng.below(6)])
     text.add(["\n", "\r\n", "\n\n", "\n# pool P0\n"][rng.below(4)])
   }
 
