@@ -56,6 +56,11 @@ test "a pool's own problem is named before one that it reaches" {
   expect causes(plan, problems_of(plan)) == [0, 1, 0, none]
 }
 
+test "a circle is the own problem of each of its members" {
+  plan = plan_with(["90% of C to X", "100% of A to B plus 50%", "90% of B to A", "10% of B to C"])
+  expect causes(plan, problems_of(plan)) == [1, 1, 0, none]
+}
+
 // Written as `Problem.written` writes them, in no particular order.
 fn expected_problems(group: Model) -> List<Text> {
   var expected = List<Text>()
