@@ -88,16 +88,25 @@ fn expected_problems(group: Model) -> List<Text> {
   expected
 }
 
-test "the problems are the model's, and each rejected cost reaches the one that's blamed" {
+// The pools that a problem is reported for.
+fn at_fault(group: Model, problem: Problem) -> List<Int> {
+  if problem.fault is :leak(_) | :double_charge(_) { return [problem.pool] }
+  group.circle_of(problem.pool)
+}
+
+test "the problems are the model's, and a cost is blamed on its own, or else the first it reaches" {
   var kinds = Set<Text>()
   for group in many_plans() {
     plan = parser.parse(group.source())
     found = problems_of(plan)
     expect found.map(problem => problem.written()).sorted() == expected_problems(group).sorted()
+    expect found.map(problem => problem.line).is_sorted()
     for problem in found { _ = kinds.add(problem.written()[..2]) }
     for pool, cause in causes(plan, found) {
       expect (cause is none) == group.accepts(pool)
-      if cause is some(at) { expect group.reached_from(pool).has(found[at].pool) }
+      own = found.find_where(problem => at_fault(group, problem).has(pool))
+      reached = found.find_where(problem => group.reached_from(pool).has(problem.pool))
+      expect cause == (own else reached)
     }
   }
 
