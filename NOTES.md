@@ -34,8 +34,8 @@
   them, even if a smaller loop inside it is what runs away.
 - A circle with no exit isn't also called a runaway. One that runs away because of a double charge
   is reported as both.
-- A rejected cost names one error: the first that's reported for its own pool, or else the first in
-  the file that it reaches.
+- A rejected cost names one error: the first that's reported for its own pool or for the circle that
+  it's in, or else the first in the file that it reaches.
 - A warning of a markup on a markup names the last markup on each route into the pool.
 - Warnings don't change the exit code.
 - Percentages in the tables have four decimal places, and a half rounds up. A pool's total in an

@@ -39,7 +39,13 @@ pub fn find(plan: Plan, runaways: [Runaway]) -> List<Problem> {
 // For each pool, the position of a problem that its cost can reach: its own, or else the first.
 pub fn causes(plan: Plan, problems: [Problem]) -> List<Int?> {
   var reached = charges_between_pools(plan).first_goal(problems.map(problem => problem.pool))
-  for at, problem in reverse problems { reached[problem.pool] = at }
+  for at, problem in reverse problems {
+    match problem.fault {
+      :leak(_) | :double_charge(_) => reached[problem.pool] = at
+      :no_exit(circle) | :runaway(circle, _) => for pool in circle.pools { reached[pool] = at }
+    }
+  }
+
   reached
 }
 
