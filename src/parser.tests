@@ -118,6 +118,11 @@ test "forgetting a name's quotes never changes what a file means" {
   }
 }
 
+test "a name that's only a zero-width space is blank, with or without quotes" {
+  name = each("\"\u{200b}\"", "\u{200b}")
+  expect mistakes_in("pool IT\ncompany UK, {name}") == ["2: a name can't be blank"]
+}
+
 test "a keyword can be a name" {
   expect mistakes_in("pool of\ncompany plus\nrule rule: 100% of of to plus plus 1%") == []
 }
