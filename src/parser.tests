@@ -107,7 +107,7 @@ test "forgetting a name's quotes never changes what a file means" {
     "company UK\npool ?, HR\nrule a: 100% of HR to ?",
     "company UK\npool IT\nrule ?: 100% of IT to UK",
   )
-  for name in names_from(["A", "1", "-", "#", " ", "\u{a0}"]) {
+  for name in names_from(["A", "1", "-", "#", " ", "\u{a0}", "\u{200b}"]) {
     words = unicode.words(name)
 
     // A # that stands by itself begins a comment.
