@@ -25,7 +25,7 @@
 - A negative share or markup is refused, and so is a bare number such as `20`, or a decimal comma.
 - Names are compared exactly, including case. A pool and a company can't share one, nor can two rules.
 - A name that isn't declared, or a rule that charges out of a company, is a mistake in the file, and
-  gives no verdict. So is a file with no pools, or a control character in a name.
+  gives no verdict. So is a file with no pools, or a name that's blank or has a control character.
 - A line ends with LF or CR LF. Any other line break (a lone CR, VT, FF, U+0085, U+2028 or U+2029)
   with text on both sides is a mistake, even in a comment, since editors disagree on what it shows.
 - Malformed lines are all reported together. Undeclared names are reported once there are none.

@@ -158,7 +158,6 @@ fn next_token(edit scanner: scan.Scanner) -> Token {
 
   name = scanner.eat_until('"')
   if not scanner.eat("\"") { fail BadLine { message: "a quote isn't closed" } }
-  if name.is_blank() { fail BadLine { message: "a name can't be blank" } }
   :quoted(printable(name))
 }
 
@@ -216,10 +215,13 @@ fn parse_rule(tokens: [Token]) -> WrittenRule {
 }
 
 fn parse_name(token: Token) -> Text {
-  match token {
-    :word(name) | :quoted(name) => name
+  name = match token {
+    :word(text) | :quoted(text) => text
     :colon | :comma => fail BadLine { message: "a name is missing" }
   }
+
+  if name.is_blank() { fail BadLine { message: "a name can't be blank" } }
+  name
 }
 
 fn parse_rate(text: Str) -> Fraction {

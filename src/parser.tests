@@ -114,7 +114,9 @@ test "forgetting a name's quotes never changes what a file means" {
     if words.has("#") { continue }
     bare = read_with(template, name)
     needs_quotes = words.size > 1 or name.has('#')
-    expect bare == read_with(template, "\"{name}\"") or (needs_quotes and bare is none)
+    quoted = read_with(template, "\"{name}\"")
+    expect (quoted is none) == name.is_blank()
+    expect bare == quoted or (needs_quotes and bare is none)
   }
 }
 
