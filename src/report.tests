@@ -41,3 +41,74 @@ test "at least as much comes back round a runaway circle as its message says" {
 
   expect limited_count > 500
 }
+
+// A percentage if its decimals end, which the model's do within four places, or else a fraction.
+fn written_rate(above: Int, below: Int) -> Text {
+  common = above.gcd(below)
+  if above * 1_000_000 % below != 0 { return "{above / common}/{below / common}" }
+  millionths = above * 1_000_000 / below
+  digits = "{millionths / 10_000}.{(millionths % 10_000).zero_pad(4)}"
+  "{digits.without_trailing_zeros()}%"
+}
+
+// How the rules should be listed, going by the charges that the model wrote on their lines.
+fn listing(group: Model, rules: [Rule]) -> Text {
+  var text = ""
+  for rule in rules {
+    charge = group.charges[rule.line - 1]
+    share = written_rate(charge.weight, group.wholes[charge.from])
+    markup = if charge.markup_percent == 0 { "" } else { " plus {charge.markup_percent}%" }
+    text.add("  line {rule.line}, rule {rule.line - 1}: {share} of {group.name_of(charge.from)}")
+    text.add(" to {group.name_of(charge.to)}{markup}\n")
+  }
+
+  text
+}
+
+fn expected_error(group: Model, plan: Plan, problem: Problem) -> Text {
+  (whole, excess) = (group.wholes[problem.pool], group.excess(problem.pool))
+  total = "{group.name_of(problem.pool)} charges out {written_rate(whole + excess, whole)}"
+  gap = written_rate(excess.abs(), whole)
+  own_rules = listing(group, plan.pools[problem.pool].rules)
+  members = group.circle_of(problem.pool).sorted().map(pool => group.name_of(pool)).join(", ")
+  match problem.fault {
+    :leak(_) => "leak: {total} of its costs, so {gap} lands nowhere\n{own_rules}"
+    :double_charge(_) => "double charge: {total} of its costs, which is {gap} too much\n{own_rules}"
+    :no_exit(circle) =>
+      "circle with no exit: nothing that enters {members} is ever charged to a company\n"
+        + listing(group, circle.rules)
+    :runaway(circle, runaway) => "runaway circle: charges never settle in {members}, as at least "
+      + "{runaway.returned.percent_text(:down)} of what enters {group.name_of(runaway.pool)}"
+      + " comes back to it\n{listing(group, circle.rules)}"
+  }
+}
+
+fn expected_warning(group: Model, warning: Warning) -> Text {
+  first = group.charges[warning.first_rule().line - 1]
+  (from, to) = (group.name_of(first.from), group.name_of(first.to))
+  match warning {
+    :stacked_markups(above, beneath) =>
+      "markup on markup: {from} adds a markup in\n{listing(group, above)}"
+        + "  to charges that were already marked up in\n{listing(group, beneath)}"
+    :repeated_charge(rules) =>
+      "possible double charge: {from} charges {to} more than once\n{listing(group, rules)}"
+  }
+}
+
+// What's found is compared with the model in problems.tests and warnings.tests.
+test "every error and warning is printed, with all of its pools and rules" {
+  for group in many_plans() {
+    plan = parser.parse(group.source())
+    var expected = ""
+    for problem in problems.find(plan, allocation.allocate(plan).runaways) {
+      expected.add("file:{problem.line}: error: {expected_error(group, plan, problem)}\n")
+    }
+
+    for warning in warnings.find(plan) {
+      line = warning.first_rule().line
+      expected.add("file:{line}: warning: {expected_warning(group, warning)}\n")
+    }
+
+    expect check(plan, "file").findings == expected
+  }
+}
