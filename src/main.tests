@@ -1,5 +1,6 @@
 // These tests run the real main on a simulated machine.
 import server/scenarios { CommandResult, run_command, start_command, write_file }
+import ./fraction { Fraction }
 import ./model { Model, many_plans }
 
 const group_rules: Str = embed "../examples/group.rules"
@@ -94,6 +95,18 @@ fn expected_table(group: Model, pool: Int) -> List<Text> {
   lines
 }
 
+// What's billed beyond the cost and the markups on it. This is too long for the model's integers.
+fn markup_on_markups(group: Model, pool: Int) -> Fraction {
+  var billed = Fraction.of(0)
+  for company in group.companies() {
+    (above, below) = group.final_share(pool, company, true)
+    billed = billed.add(Fraction.of(u64(above), u64(below)))
+  }
+
+  (above, below) = group.markup_on_cost(pool)
+  billed.checked_sub(Fraction.of(u64(below + above), u64(below))) else panic("more is billed")
+}
+
 fn expect_command_to_match(group: Model) {
   ran = run_command("-", input: group.source())
   paragraphs = ran.stdout.split_text("\n\n")
@@ -108,8 +121,8 @@ fn expect_command_to_match(group: Model) {
     var lines = paragraphs[pool].lines().map(line => line.words().list().join(" "))
     if group.passes_two_markups(pool) {
       on_cost = percent(group.markup_on_cost(pool))
-      expect lines.pop() is some(last)
-        and last.starts_with("markups add {on_cost} on the cost, and ")
+      on_markups = markup_on_markups(group, pool).percent_text()
+      expect lines.pop() == "markups add {on_cost} on the cost, and {on_markups} on other markups"
     }
 
     expect lines == expected_table(group, pool)
