@@ -31,7 +31,11 @@ fn main() -> u8 {
 }
 
 fn check_file(options: Options) -> u8 {
-  // The plan that's checked is the one that was read.
+  // The plan that's checked is the one that was read, from all of the input.
+  claim before parser.parse(parsed) {
+    last io.Reader.read_all(_, _) returned input and parsed.bytes == input
+  }
+
   claim before report.check(checked, _) {
     last parser.parse(_) returned read and identical(read, checked)
   }
@@ -42,6 +46,9 @@ fn check_file(options: Options) -> u8 {
       (result == 0) == checked.is_accepted and io.printed() == checked.text().bytes
     }
   }
+
+  // Rules that could be read always get a verdict, unless writing the report fails.
+  claim not (parser.parse returned _) or result <= 1 or (result == 3 and io.with_stdout failed _)
 
   file = printf.replace_control_chars(options.file.text())
   bytes = io.reader_or_stdin(options.file.path()).read_all() catch e {
