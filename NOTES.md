@@ -10,6 +10,16 @@
   other pools charged to its pool, with their markups.
 - **What is "each cost"?** Here every pool is taken to have costs of its own, so every pool is
   traced, even one that's only meant to pass charges on.
+- **Is a comment at the end of a rule worth its risk?** Here `Shop#2` and `Shop #2` are refused without
+  quotes, but `to Shop # 2 plus 5%` still reads as `to Shop` and a comment. Allowing comments only on
+  lines of their own would close that.
+- **Should names that look alike be refused?** Here `UK` and `"UK "` can both be declared, and so can
+  two encodings of `Zürich`. They get rows that look the same, and charging both gives no warning of a
+  double charge. A company can also be named `(total)`.
+- **Should the report put quotes around names?** Here it doesn't, so in a circle's list of members,
+  the pool `"Services, UK"` looks like two. The rules beneath that list give their lines.
+- **Should a long warning be cut short?** Here each pool's warning lists the last markup on every route
+  into it, so many pools around one hub repeat the same long list.
 
 ## Rules that must always hold
 1. Leaving markups aside, the final shares of every accepted cost add up to exactly one.

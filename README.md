@@ -9,7 +9,8 @@ finally lands.
     tmp/main examples/faults.rules    # one of each fault
 
 It exits with 0 if every cost is accepted, 1 if any is rejected, 2 if the rules can't be read, and 3
-if the report can't be written. Give `-` as the file to read standard input.
+if the report can't be written. If a pipe closes early, as with `| head`, it exits with 141. Give `-`
+as the file to read standard input.
 
 ## Writing rules
 
@@ -70,7 +71,8 @@ These are proved for any rules, once they've been read (see `allocate` in src/al
   in them, every pool with a positive weight is rejected.
 - A cost is accepted if each pool that it can reach charges out exactly 100%, and their charges
   settle. Settling means that those pools can be weighted so that each, with its markups, passes
-  on less than its own weight.
+  on less than its own weight. That this is the same as repeated charges dying away is a standard
+  result, which is tested here but not proved.
 
 These are proved of the report (see src/report.stet, and `check_file` in src/main.stet):
 
@@ -80,6 +82,8 @@ These are proved of the report (see src/report.stet, and `check_file` in src/mai
   company's name and exact figures, and then a row made from the exact totals.
 - A check exits with 0 or 1 only after printing the whole report, and with 0 only if every cost is
   accepted. It exits with 1 only if one isn't.
+- All of the input goes to the parser. If that reads it without a mistake, the check exits with 0
+  or 1, unless writing the report fails.
 
 Two smaller steps are proved too: looking up names doesn't change the number of rules, and the
 division behind a percentage rounds correctly.
@@ -95,17 +99,25 @@ every run, and would stop it:
 The rest is only tested. A separate model uses determinants, on thousands of generated plans of up
 to six pools and four companies. Besides the verdicts and figures, it checks:
 
-- which errors and warnings are found, and which rules are named for circles and warnings
+- which errors and warnings are found, and that each is printed with all of its pools and rules
+- which error each rejected cost is blamed on
 - that at least as much comes back round a runaway circle as its message says
-- how much markup falls on the cost itself
+- how much markup falls on the cost itself, and how much on other markups
 - the tables as they're printed: their digits, their columns, and that only the companies
   listed are billed anything
 - that each rule is read as it was written, in any order and layout
 
-Examples check malformed files, and the wording of the report.
+Short names are tried with and without their quotes, to check that forgetting them never changes what
+a file means, unless the name has a comma, or a `#` that stands by itself. Examples check other
+malformed files, and the wording of the report.
 
 ## Size
 
 There are no limits, but exact fractions grow long in large circles. 1,000 pools that charge 200
 companies and a circle of 20 take about 2 seconds. 100 pools that all charge each other and 100
 companies take about 10, and 140 of each take about 45.
+
+Even with short fractions, time grows with the square of a circle's size, and of the number of pools
+that one pool charges. A ring of 50,000 takes about 7 seconds, and one pool that charges 16,000 takes
+about 8. The warnings can grow that way too: if 1,000 pools each add a markup to a hub that charges
+them all, the report is 50 MB.

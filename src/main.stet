@@ -18,7 +18,8 @@ const lost_output_code: u8 = 3
 //   rule it-hr: 20% of IT to HR plus 5%
 //   rule hr-fr: 1/3 of HR to France
 //
-// Exits with 0 if every cost is accepted, 1 if any is rejected, and 2 if FILE can't be read.
+// Exits with 0 if every cost is accepted, 1 if any is rejected, 2 if FILE can't be read, and 3 if
+// the report can't be written.
 data Options { file: cli.FileOrDash }
 
 Options is cli.Cli { file as "FILE" }
