@@ -1,36 +1,37 @@
 # Notes
 
 ## Open questions
-- **Should a markup on a markup be rejected?** The spec asks for them to be located, and rejects only
-  a circle whose charges don't settle. Any markup inside a circle lands on top of itself, so here it's
-  a warning, and the cost is still accepted.
-- **Are two rules from one pool to the same recipient a double charge?** They may be two services
-  with different markups. Here it's a warning while the pool's shares still total 100%.
-- **What is a markup a percentage of?** Here it's of all that the rule charges, including what
-  other pools charged to its pool, with their markups.
-- **What is "each cost"?** Here every pool is taken to have costs of its own, so every pool is
-  traced, even one that's only meant to pass charges on.
-- **Is a comment at the end of a rule worth its risk?** Here `Shop#2` and `Shop #2` are refused without
-  quotes, but `to Shop # 2 plus 5%` still reads as `to Shop` and a comment. Allowing comments only on
-  lines of their own would close that.
-- **Should names that look alike be refused?** Here `UK` and `"UK "` can both be declared, and so can
-  two encodings of `Zürich`. They get rows that look the same, and charging both gives no warning of a
-  double charge. A company can also be named `(total)`.
-- **Should the report put quotes around names?** Here it doesn't, so in a circle's list of members,
-  the pool `"Services, UK"` looks like two. The rules beneath that list give their lines.
-- **Should a long warning be cut short?** Here each pool's warning lists the last markup on every route
-  into it, so many pools around one hub repeat the same long list.
+None.
 
 ## Rules that must always hold
 1. Leaving markups aside, the final shares of every accepted cost add up to exactly one.
 2. Each figure is what the rules give, exactly, however often a cost goes round a circle.
 3. A cost that can reach a leak or a double charge is never accepted, even if the two cancel out.
+   A rule by key above 0% with nobody to charge is a leak, whatever its pool's other rules total.
 4. A cost that can reach a circle with no exit, or one whose markups keep its charges from
    settling, is never accepted, and the circle's rules are named.
 5. A cost that can reach none of those is always accepted, whatever is wrong elsewhere.
 6. Every markup that's applied on top of a markup is pointed out.
+7. A rule by key charges out exactly its share, however the weights divide, or else no cost that can
+   reach it is accepted.
+8. Where every rule has a recipient, verdicts and figures are those of the same rules written out one
+   by one in exact fractions, and come about as quickly.
+9. Keys don't change the report of a file that has none. No word is reserved, so `key`, `by` and
+   `except` can be names.
 
 ## Other rules
+- Every pool is taken to have costs of its own, so every pool is traced, even one that's only meant
+  to pass charges on.
+- A markup is a percentage of all that its rule charges, including what other pools charged to its
+  pool, with their markups.
+- A markup on a markup is a warning, and the cost is still accepted.
+- Two rules from one pool to the same recipient are a warning, and no error while the pool's shares
+  total 100%. There's no warning if all of the rules that charge that recipient are by different keys.
+- A comment may end any line, so `to Shop # 2 plus 5%` reads as `to Shop` and a comment.
+- Names that look alike are different names, such as `UK` and `"UK "`, or two encodings of `Zürich`.
+  Charging both gives no warning. A company can be named `(total)`.
+- The report puts no quotes around names, even one that has a comma.
+- A warning is never cut short, however long its list of rules.
 - A rule for 0% is allowed and carries nothing: it's no exit from a circle, and no member of one.
 - A negative share or markup is refused, and so is a bare number such as `20`, or a decimal comma.
 - Names are compared exactly, including case. A pool and a company can't share one, nor can two rules.
@@ -52,3 +53,25 @@
   error is never rounded.
 - A runaway circle's "at least N%" is a part of what enters the pool that it names, and is rounded
   down. More may come back by routes that it leaves out.
+
+### Keys
+- A weight is digits, perhaps with a decimal point between them. `-1`, `5%`, `1/3` and `1,200` are
+  mistakes, and so is a missing weight, or a key line with no members.
+- Several lines for one key add members, in file order. A key may share its name with anything else,
+  or go unused. Its members have to be declared even then, and each one that isn't is reported.
+- A name that's repeated in one key or one `except` is a mistake at the repeat, and is reported with
+  the malformed lines. An undeclared key, or an excepted name that isn't in the key, is reported with
+  the undeclared names.
+- A rule's recipients are its key's members, but for its own pool, those after `except` and those of
+  weight 0. Those left out are no exit from a circle, and no link in one.
+- A rule with nobody to charge still counts in its pool's total. It's no exit from a circle, and its
+  markup falls on nothing, so it's in no warning. At 0% it's no error.
+- On one line, a wrong total is reported first, then a rule with nobody to charge, then a circle.
+- Errors and warnings show a rule by key once in each list, with its whole share and its `except`
+  names in written order. It's a circle's rule if it charges a member, and it's beneath a markup if
+  any of its parts is.
+- Recipients that are charged more than once by the same list of rules share one warning: pools
+  first and then companies, as declared. Warnings on one line go by their first recipient in that
+  order, with a markup warning last.
+- `--splits` shows each rule by key in file order, even one for 0%, or one whose cost is rejected.
+  Rows are in the key's order, and a rule with no recipients has no table. The exit code is unaffected.
