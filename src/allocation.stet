@@ -2,9 +2,9 @@
 part proofs/allocation
 
 import ./equation {
-  Basis, Equation, Ratio, Term, Values, mentions, passed_on, rate, rules_cover, worth,
+  Basis, Equation, Ratio, Term, Values, charges_cover, mentions, passed_on, rate, worth,
 }
-import ./plan { Account, Plan, Pool, Region, Rule, charges }
+import ./plan { Account, Charge, Plan, Pool, Region, go_to }
 import ./solver { Runaway, all_covered, is_numbered, names_no_pool }
 
 // Where one unit of a pool's own cost finally lands.
@@ -35,7 +35,7 @@ pub fn allocate(plan: Plan) -> Allocation {
 
   // The cost of a pool that leaks or charges double is never accepted.
   claim every pool, cost in result.costs {
-    cost is none or shares_total_one(plan.pools[pool].rules)
+    cost is none or shares_total_one(plan.pools[pool].charges())
   }
 
   // Nor is a cost that can reach a rejected pool, so faults can't cancel out.
@@ -43,7 +43,7 @@ pub fn allocate(plan: Plan) -> Allocation {
   claim every route: List<Account> {
     if is_route(plan, route) and result.costs[route[0]] is not none {
       every pool in route {
-        result.costs[pool] is not none and shares_total_one(plan.pools[pool].rules)
+        result.costs[pool] is not none and shares_total_one(plan.pools[pool].charges())
       }
     }
   }
@@ -109,19 +109,19 @@ pub fn allocate(plan: Plan) -> Allocation {
 pub spec fn is_route(plan: Plan, route: [Account]) -> Bool {
   route.size > 0
     and (every pool in route { pool < plan.pools.size })
-    and every at in 1..route.size { charges(plan.pools[route[at - 1]].rules, route[at]) }
+    and every at in 1..route.size { go_to(plan.pools[route[at - 1]].charges(), route[at]) }
 }
 
 pub spec fn charges_only_accepted(plan: Plan, costs: [Landing?]) -> Bool {
   costs.size == plan.pools.size and every pool in 0..costs.size {
     every to in 0..costs.size {
-      if costs[pool] is not none and charges(plan.pools[pool].rules, to) { costs[to] is not none }
+      if costs[pool] is not none and go_to(plan.pools[pool].charges(), to) { costs[to] is not none }
     }
   }
 }
 
-pub spec fn shares_total_one(rules: [Rule]) -> Bool {
-  total = passed_on(rules, :at_cost, all_ones())
+pub spec fn shares_total_one(charges: [Charge]) -> Bool {
+  total = passed_on(charges, :at_cost, all_ones())
   total.above == total.below
 }
 
@@ -131,7 +131,7 @@ pub spec fn all_ones() -> Values { Values { listed: [], others: 1 } }
 // others are worth 0, a pool's value is then N times that company's final share of it.
 pub spec fn solves(plan: Plan, costs: [Landing?], basis: Basis, values: Values) -> Bool {
   costs.size == plan.pools.size and every pool in 0..costs.size {
-    costs[pool] is none or rules_give(pool, plan.pools[pool].rules, basis, values)
+    costs[pool] is none or charges_give(pool, plan.pools[pool].charges(), basis, values)
   }
 }
 
@@ -150,8 +150,8 @@ pub spec fn Landing.figures(self, basis: Basis) -> Equation {
   }
 }
 
-pub spec fn rules_give(pool: Int, rules: [Rule], basis: Basis, values: Values) -> Bool {
-  total = passed_on(rules, basis, values)
+pub spec fn charges_give(pool: Int, charges: [Charge], basis: Basis, values: Values) -> Bool {
+  total = passed_on(charges, basis, values)
   values.at(pool) * total.below == total.above
 }
 
@@ -165,16 +165,16 @@ pub spec fn never_drains(plan: Plan, values: Values) -> Bool {
   values.listed.size == plan.pools.size
     and values.others == 0
     and every pool in 0..plan.pools.size {
-      rules_cover(pool, plan.pools[pool].rules, :with_markups, values)
+      charges_cover(pool, plan.pools[pool].charges(), :with_markups, values)
     }
 }
 
-// Each rule of the region's pools charges one of those pools, or is for 0%.
+// Each charge of the region's pools goes to one of those pools, or is for 0%.
 pub spec fn has_no_exit(plan: Plan, region: Region) -> Bool {
   every number, pool in plan.pools {
-    every rule in pool.rules {
-      if region.has(number) and rule.share.numerator.value() > 0 {
-        rule.to < plan.pools.size and region.has(rule.to)
+    every charge in pool.charges() {
+      if region.has(number) and charge.share.numerator.value() > 0 {
+        charge.to < plan.pools.size and region.has(charge.to)
       }
     }
   }
@@ -188,10 +188,10 @@ pub spec fn is_faultless(plan: Plan, region: Region, values: Values) -> Bool {
   values.are_weights() and every number, pool in plan.pools {
     if region.has(number) {
       (every to in 0..plan.pools.size {
-        if charges(pool.rules, to) { region.has(to) }
+        if go_to(pool.charges(), to) { region.has(to) }
       })
-        and shares_total_one(pool.rules)
-        and not rules_cover(number, pool.rules, :with_markups, values)
+        and shares_total_one(pool.charges())
+        and not charges_cover(number, pool.charges(), :with_markups, values)
     }
   }
 }
@@ -201,12 +201,12 @@ fn balanced_equations(plan: Plan) -> List<Equation?> {
   claim result.size == plan.pools.size
   claim is_system_of(result, plan, :at_cost)
   claim every pool in 0..result.size {
-    (result[pool] is not none) == shares_total_one(plan.pools[pool].rules)
+    (result[pool] is not none) == shares_total_one(plan.pools[pool].charges())
   }
 
   var system = List<Equation?>()
   for number, pool in plan.pools {
-    row = Equation.of(number, pool.rules, :at_cost)
+    row = Equation.of(number, pool.list_charges(), :at_cost)
     proof balance_carries_over(row, plan, number)
     system.push(if row.total_parts().compare(row.whole) == 0 { row } else { none })
   }
@@ -221,7 +221,9 @@ fn marked_up_equations(plan: Plan) -> List<Equation?> {
   claim every pool in 0..result.size { result[pool] is not none }
 
   var system = List<Equation?>()
-  for number, pool in plan.pools { system.push(Equation.of(number, pool.rules, :with_markups)) }
+  for number, pool in plan.pools {
+    system.push(Equation.of(number, pool.list_charges(), :with_markups))
+  }
 
   system
 }

@@ -9,7 +9,7 @@
 // on follows from those facts, by choosing the values (see allocation.stet).
 import big { Nat }
 import ./fraction { Fraction, divide_exactly }
-import ./plan { Account, Rule, charges }
+import ./plan { Account, Charge, go_to }
 
 // Whether the rules' markups are left aside or added.
 pub type Basis = at_cost | with_markups
@@ -62,22 +62,22 @@ pub spec fn is_in_order(terms: [Term]) -> Bool {
 // A fraction that needn't be in its lowest terms.
 pub spec data Ratio { above: Int, below: Int }
 
-// What a rule charges for each unit in its pool: its share, or its share times (1 + its markup).
-pub spec fn rate(rule: Rule, basis: Basis) -> Ratio {
-  share = Ratio { above: rule.share.numerator.value(), below: rule.share.denominator.value() }
+// What's charged for each unit in its pool: its share, or its share times (1 + its markup).
+pub spec fn rate(charge: Charge, basis: Basis) -> Ratio {
+  share = Ratio { above: charge.share.numerator.value(), below: charge.share.denominator.value() }
   if basis is :at_cost { return share }
   Ratio {
-    above: share.above * (rule.markup.denominator.value() + rule.markup.numerator.value()),
-    below: share.below * rule.markup.denominator.value(),
+    above: share.above * (charge.markup.denominator.value() + charge.markup.numerator.value()),
+    below: share.below * charge.markup.denominator.value(),
   }
 }
 
-// The sum, over the rules, of each one's rate times its recipient's value.
-pub spec fn passed_on(rules: [Rule], basis: Basis, values: Values) -> Ratio {
+// The sum, over the charges, of each one's rate times its recipient's value.
+pub spec fn passed_on(charges: [Charge], basis: Basis, values: Values) -> Ratio {
   claim result.below > 0
 
-  last = rules.last() else return Ratio { above: 0, below: 1 }
-  before = passed_on(rules[..rules.size - 1], basis, values)
+  last = charges.last() else return Ratio { above: 0, below: 1 }
+  before = passed_on(charges[..charges.size - 1], basis, values)
   added = rate(last, basis)
   Ratio {
     above: before.above * added.below + added.above * values.at(last.to) * before.below,
@@ -85,48 +85,48 @@ pub spec fn passed_on(rules: [Rule], basis: Basis, values: Values) -> Ratio {
   }
 }
 
-pub spec fn rules_cover(pool: Int, rules: [Rule], basis: Basis, values: Values) -> Bool {
-  total = passed_on(rules, basis, values)
+pub spec fn charges_cover(pool: Int, charges: [Charge], basis: Basis, values: Values) -> Bool {
+  total = passed_on(charges, basis, values)
   values.at(pool) * total.below <= total.above
 }
 
-pub fn Equation.of(pool: Account, rules: [Rule], basis: Basis) -> Equation {
+pub fn Equation.of(pool: Account, charges: [Charge], basis: Basis) -> Equation {
   claim result.pool == pool
-  claim every account: Account { mentions(result.terms, account) == charges(rules, account) }
+  claim every account: Account { mentions(result.terms, account) == go_to(charges, account) }
   claim every values: Values {
-    result.is_covered(values) == rules_cover(pool, rules, basis, values)
+    result.is_covered(values) == charges_cover(pool, charges, basis, values)
   }
 
-  whole = common_denominator(rules, basis)
+  whole = common_denominator(charges, basis)
   var terms = List<Term>()
-  for at, rule in rules {
-    invariant every account: Account { mentions(terms, account) == charges(rules[..at], account) }
+  for at, charge in charges {
+    invariant every account: Account { mentions(terms, account) == go_to(charges[..at], account) }
     invariant every values: Values {
-      worth(terms, values) * passed_on(rules[..at], basis, values).below
-        == passed_on(rules[..at], basis, values).above * whole.value()
+      worth(terms, values) * passed_on(charges[..at], basis, values).below
+        == passed_on(charges[..at], basis, values).above * whole.value()
     }
 
-    (above, below) = rate_of(rule, basis)
+    (above, below) = rate_of(charge, basis)
     parts = divide_exactly(whole, below).mul(above)
 
     prove every values: Values {
-      (worth(terms, values) + parts.value() * values.at(rule.to))
-          * passed_on(rules[..at + 1], basis, values).below
-        == passed_on(rules[..at + 1], basis, values).above * whole.value()
+      (worth(terms, values) + parts.value() * values.at(charge.to))
+          * passed_on(charges[..at + 1], basis, values).below
+        == passed_on(charges[..at + 1], basis, values).above * whole.value()
     }
 
     prove (parts.value() > 0) == (above.value() > 0)
 
-    // A rule for 0% carries nothing, so it mustn't tie its pool to its recipient.
-    if not parts.is_zero() { terms.push(Term { account: rule.to, parts }) }
+    // A charge of 0% carries nothing, so it mustn't tie its pool to its recipient.
+    if not parts.is_zero() { terms.push(Term { account: charge.to, parts }) }
   }
 
   prove every values: Values {
     (whole.value() * values.at(pool) <= worth(terms, values))
-      == rules_cover(pool, rules, basis, values)
+      == charges_cover(pool, charges, basis, values)
   } by {
     equal_ratios_compare_alike(
-      passed_on(rules, basis, values),
+      passed_on(charges, basis, values),
       worth(terms, values),
       whole.value(),
       values.at(pool),
@@ -257,26 +257,27 @@ pub fn Equation.total_parts(self) -> Nat {
 }
 
 // A numerator and a denominator.
-fn rate_of(rule: Rule, basis: Basis) -> (Nat, Nat) {
-  claim result.0.value() == rate(rule, basis).above and result.1.value() == rate(rule, basis).below
+fn rate_of(charge: Charge, basis: Basis) -> (Nat, Nat) {
+  claim result.0.value() == rate(charge, basis).above
+    and result.1.value() == rate(charge, basis).below
 
   match basis {
-    :at_cost => (rule.share.numerator, rule.share.denominator)
+    :at_cost => (charge.share.numerator, charge.share.denominator)
     :with_markups => (
-      rule.share.numerator.mul(rule.markup.denominator.add(rule.markup.numerator)),
-      rule.share.denominator.mul(rule.markup.denominator),
+      charge.share.numerator.mul(charge.markup.denominator.add(charge.markup.numerator)),
+      charge.share.denominator.mul(charge.markup.denominator),
     )
   }
 }
 
-fn common_denominator(rules: [Rule], basis: Basis) -> Nat {
+fn common_denominator(charges: [Charge], basis: Basis) -> Nat {
   claim result.value() > 0
 
   var common = Nat.from_u64(1)
-  for rule in rules {
+  for charge in charges {
     invariant common.value() > 0
 
-    (_, below) = rate_of(rule, basis)
+    (_, below) = rate_of(charge, basis)
     common = common.mul(divide_exactly(below, below.gcd(common)))
   }
 

@@ -1,7 +1,11 @@
 import ./parser
 
 fn equation_in(rules: Str, pool: Account, basis: Basis) -> Equation {
-  Equation.of(pool, parser.parse("pool A, B\ncompany X, Y\n{rules}").pools[pool].rules, basis)
+  Equation.of(
+    pool,
+    parser.parse("pool A, B\ncompany X, Y\n{rules}").pools[pool].list_charges(),
+    basis,
+  )
 }
 
 fn Equation.written(self) -> Text {

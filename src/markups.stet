@@ -3,7 +3,7 @@
 import ./allocation { Landing }
 import ./equation { Equation }
 import ./fraction { Fraction }
-import ./plan { Plan, Rule }
+import ./plan { Charge, Plan }
 import ./solver
 
 // Both are for one unit of cost.
@@ -13,8 +13,8 @@ pub data Markup { on_cost: Fraction, on_markups: Fraction }
 pub fn split(plan: Plan, costs: [Landing?]) -> List<Markup?> {
   var system = List<Equation?>()
   for number, pool in plan.pools {
-    rules = markups_on_cost(plan, pool.rules)
-    system.push(if costs[number] is none { none } else { Equation.of(number, rules, :at_cost) })
+    charges = markups_on_cost(plan, pool.list_charges())
+    system.push(if costs[number] is none { none } else { Equation.of(number, charges, :at_cost) })
   }
 
   var markups = List<Markup?>.filled(costs.size, none)
@@ -29,9 +29,12 @@ pub fn split(plan: Plan, costs: [Landing?]) -> List<Markup?> {
   markups
 }
 
-// Rules that pass the bare cost between pools as before, but pay each markup straight into one
+// Charges that pass the bare cost between pools as before, but pay each markup straight into one
 // final account, where nothing can mark it up again. That account collects nothing else.
-fn markups_on_cost(plan: Plan, rules: [Rule]) -> List<Rule> {
-  rules.filter(rule => plan.is_pool(rule.to))
-    + rules.map(rule => Rule { ..rule, to: plan.pools.size, share: rule.share.mul(rule.markup) })
+fn markups_on_cost(plan: Plan, charges: [Charge]) -> List<Charge> {
+  charges.filter(charge => plan.is_pool(charge.to)) + charges.map(charge => Charge {
+    ..charge,
+    to: plan.pools.size,
+    share: charge.share.mul(charge.markup),
+  })
 }

@@ -105,14 +105,7 @@ fn add_rule(edit resolved: Plan, accounts: Map<Text, Account>, line: Int, rule: 
   }
 
   to = look_up(accounts, rule.to)
-  resolved.pools[from].rules.push(Rule {
-    name: rule.name,
-    line,
-    from,
-    to,
-    share: rule.share,
-    markup: rule.markup,
-  })
+  resolved.pools[from].rules.push(Rule(rule.name, line, from, to, rule.share, rule.markup))
 }
 
 fn look_up(accounts: Map<Text, Account>, name: Str) -> Account {

@@ -21,22 +21,8 @@ test "a rule is read with its pool, recipient, share and markup" {
   expect read.companies == ["France", "UK #1, Ltd"]
   expect read.pools[0] == Pool { name: "HR", line: 5 }
   expect read.pools[1].rules == [
-    Rule {
-      name: "it-uk",
-      line: 2,
-      from: 1,
-      to: 3,
-      share: Fraction.of(2, 3),
-      markup: Fraction.of(3, 40),
-    },
-    Rule {
-      name: "back office",
-      line: 6,
-      from: 1,
-      to: 0,
-      share: Fraction.of(1, 8),
-      markup: Fraction.of(0),
-    },
+    Rule("it-uk", line: 2, from: 1, to: 3, share: Fraction.of(2, 3), markup: Fraction.of(3, 40)),
+    Rule("back office", line: 6, from: 1, to: 0, share: Fraction.of(1, 8), markup: Fraction.of(0)),
   ]
 }
 

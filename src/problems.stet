@@ -58,8 +58,11 @@ fn imbalance(rules: [Rule]) -> Fault? {
 
 // A circle with no exit doesn't settle either, but its markups aren't what's wrong with it.
 fn circle_fault(plan: Plan, circle: Circle, runaway_at: Map<Account, Runaway>) -> Fault? {
-  charge_count = circle.pools.sum(pool => plan.pools[pool].rules.count(rule => rule.carries_cost()))
-  if charge_count == circle.rules.size { return :no_exit(circle) }
+  members = Set.of(circle.pools)
+  is_closed = circle.pools.all(
+    pool => plan.pools[pool].rules.all(rule => rule.charged().all(to => members.has(to)))
+  )
+  if is_closed { return :no_exit(circle) }
   pool = try circle.pools.first_where(pool => runaway_at.has(pool))
   :runaway(circle, runaway_at[pool])
 }
@@ -70,7 +73,7 @@ fn circles(plan: Plan) -> List<Circle> {
   var found = List<Circle>()
   for label, members in components.to_lists() {
     rules = members.flat_map(pool => plan.pools[pool].rules.filter(rule => {
-      rule.carries_cost() and plan.is_pool(rule.to) and components.labels[rule.to] == label
+      rule.charged().any(to => plan.is_pool(to) and components.labels[to] == label)
     }))
 
     if rules.is_empty() { continue }
@@ -87,7 +90,9 @@ fn charges_between_pools(plan: Plan) -> graph.Graph {
   graph.Graph.of(
     plan.pools,
     (edges, pool) => for rule in pool.rules {
-      if rule.carries_cost() and plan.is_pool(rule.to) { edges.add(rule.to) }
+      for to in rule.charged() {
+        if plan.is_pool(to) { edges.add(to) }
+      }
     },
   )
 }

@@ -7,7 +7,11 @@ fn solution_of(rules: [Str]) -> Solution {
   var system = List<Equation?>()
   for number, pool in parser.parse(text).pools {
     system.push(
-      if pool.rules.is_empty() { none } else { Equation.of(number, pool.rules, :with_markups) }
+      if pool.rules.is_empty() {
+        none
+      } else {
+        Equation.of(number, pool.list_charges(), :with_markups)
+      }
     )
   }
 

@@ -7,7 +7,7 @@ spec fn is_sound(landing: Landing, plan: Plan, pool: Int) -> Bool {
   names_no_pool(landing.at_cost, plan.pools.size)
     and names_no_pool(landing.with_markups, plan.pools.size)
     and landing.at_cost.terms.sum(term => term.parts.value()) == landing.at_cost.whole.value()
-    and (0 <= pool < plan.pools.size and shares_total_one(plan.pools[pool].rules))
+    and (0 <= pool < plan.pools.size and shares_total_one(plan.pools[pool].charges()))
     and (every values: Values {
       if never_drains(plan, values) { values.at(pool) <= 0 }
     })
@@ -32,10 +32,10 @@ spec fn stands_for(row: Equation, plan: Plan, pool: Int, basis: Basis) -> Bool {
   row.pool == pool
     and pool < plan.pools.size
     and (every to: Account {
-      mentions(row.terms, to) == charges(plan.pools[pool].rules, to)
+      mentions(row.terms, to) == go_to(plan.pools[pool].charges(), to)
     })
     and every values: Values {
-      row.is_covered(values) == rules_cover(pool, plan.pools[pool].rules, basis, values)
+      row.is_covered(values) == charges_cover(pool, plan.pools[pool].charges(), basis, values)
     }
 }
 
@@ -63,24 +63,26 @@ proof fn covered_both_ways(row: Equation, values: Values) {
   claim gives(row, row.pool, values) == (row.is_covered(values) and row.is_covered(negated(values)))
 }
 
-proof fn passed_on_negates(rules: [Rule], basis: Basis, values: Values) {
-  claim passed_on(rules, basis, negated(values)).above == -passed_on(rules, basis, values).above
-  claim passed_on(rules, basis, negated(values)).below == passed_on(rules, basis, values).below
+proof fn passed_on_negates(charges: [Charge], basis: Basis, values: Values) {
+  claim passed_on(charges, basis, negated(values)).above == -passed_on(charges, basis, values).above
+  claim passed_on(charges, basis, negated(values)).below == passed_on(charges, basis, values).below
 
-  if rules.size > 0 { passed_on_negates(rules[..rules.size - 1], basis, values) }
+  if charges.size > 0 {
+    passed_on_negates(charges[..charges.size - 1], basis, values)
+  }
 }
 
 proof fn equality_carries_over(row: Equation, plan: Plan, pool: Int, basis: Basis, values: Values) {
   require stands_for(row, plan, pool, basis)
-  claim gives(row, pool, values) == rules_give(pool, plan.pools[pool].rules, basis, values)
+  claim gives(row, pool, values) == charges_give(pool, plan.pools[pool].charges(), basis, values)
 
-  passed_on_negates(plan.pools[pool].rules, basis, values)
+  passed_on_negates(plan.pools[pool].charges(), basis, values)
 }
 
 proof fn balance_carries_over(row: Equation, plan: Plan, pool: Int) {
   require stands_for(row, plan, pool, :at_cost)
   claim (row.terms.sum(term => term.parts.value()) == row.whole.value())
-    == shares_total_one(plan.pools[pool].rules)
+    == shares_total_one(plan.pools[pool].charges())
 
   equality_carries_over(row, plan, pool, :at_cost, all_ones())
 }
@@ -94,7 +96,7 @@ proof fn equality_follows(
 ) {
   require is_system_of(system, plan, basis), follows(row, system)
   require every pool in 0..system.size {
-    system[pool] is none or rules_give(pool, plan.pools[pool].rules, basis, values)
+    system[pool] is none or charges_give(pool, plan.pools[pool].charges(), basis, values)
   }
 
   claim gives(row, row.pool, values)
@@ -142,7 +144,7 @@ proof fn figures_solve(
     prove solver.is_closed(system, accepted)
     prove every pool in 0..system.size {
       if system[pool] is some(row) {
-        row.holds(values) == rules_give(pool, plan.pools[pool].rules, basis, values)
+        row.holds(values) == charges_give(pool, plan.pools[pool].charges(), basis, values)
       }
     } by {
       if system[pool] is some(given) { equality_carries_over(given, plan, pool, basis, values) }
@@ -157,7 +159,7 @@ proof fn figures_solve(
 proof fn adds_up_to_one(row: Equation, system: [Equation?], plan: Plan) {
   require is_system_of(system, plan, :at_cost), follows(row, system)
   require every pool in 0..system.size {
-    system[pool] is none or shares_total_one(plan.pools[pool].rules)
+    system[pool] is none or shares_total_one(plan.pools[pool].charges())
   }
 
   claim row.terms.sum(term => term.parts.value()) == row.whole.value()
@@ -199,16 +201,16 @@ proof fn sums_compare(low: Ratio, high: Ratio, low_added: Ratio, high_added: Rat
 }
 
 // Markups never lower what's passed on, and nor does raising a recipient's value.
-proof fn passed_on_grows(rules: [Rule], low: Values, high: Values) {
+proof fn passed_on_grows(charges: [Charge], low: Values, high: Values) {
   require high.are_weights()
-  require every rule in rules {
-    rule.share.numerator.value() == 0 or low.at(rule.to) <= high.at(rule.to)
+  require every charge in charges {
+    charge.share.numerator.value() == 0 or low.at(charge.to) <= high.at(charge.to)
   }
 
-  claim is_at_most(passed_on(rules, :at_cost, low), passed_on(rules, :with_markups, high))
+  claim is_at_most(passed_on(charges, :at_cost, low), passed_on(charges, :with_markups, high))
 
-  if rules.last() is some(last) {
-    before = rules[..rules.size - 1]
+  if charges.last() is some(last) {
+    before = charges[..charges.size - 1]
     passed_on_grows(before, low, high)
     bare = rate(last, :at_cost)
     billed = rate(last, :with_markups)
@@ -246,17 +248,17 @@ proof fn bound_carries_over(value: Int, low: Ratio, high: Ratio) {
   claim if value * low.below <= low.above { value * high.below <= high.above }
 }
 
-proof fn markups_keep_cover(pool: Int, rules: [Rule], values: Values) {
+proof fn markups_keep_cover(pool: Int, charges: [Charge], values: Values) {
   require values.are_weights()
-  claim if rules_cover(pool, rules, :at_cost, values) {
-    rules_cover(pool, rules, :with_markups, values)
+  claim if charges_cover(pool, charges, :at_cost, values) {
+    charges_cover(pool, charges, :with_markups, values)
   }
 
-  passed_on_grows(rules, values, values)
+  passed_on_grows(charges, values, values)
   bound_carries_over(
     values.at(pool),
-    passed_on(rules, :at_cost, values),
-    passed_on(rules, :with_markups, values),
+    passed_on(charges, :at_cost, values),
+    passed_on(charges, :with_markups, values),
   )
 }
 
@@ -265,7 +267,7 @@ proof fn faultless_regions_settle(plan: Plan, balanced: [Equation?], marked_up: 
   require marked_up.size == plan.pools.size, is_system_of(marked_up, plan, :with_markups)
   require every pool in 0..plan.pools.size {
     marked_up[pool] is not none
-      and (balanced[pool] is not none) == shares_total_one(plan.pools[pool].rules)
+      and (balanced[pool] is not none) == shares_total_one(plan.pools[pool].charges())
   }
 
   claim every region: Region {
@@ -277,19 +279,21 @@ proof fn faultless_regions_settle(plan: Plan, balanced: [Equation?], marked_up: 
   } by {
     prove every pool in 0..plan.pools.size {
       if region.has(pool) {
-        not rules_cover(pool, plan.pools[pool].rules, :at_cost, values)
+        not charges_cover(pool, plan.pools[pool].charges(), :at_cost, values)
       }
     } by {
-      markups_keep_cover(pool, plan.pools[pool].rules, values)
+      markups_keep_cover(pool, plan.pools[pool].charges(), values)
     }
   }
 }
 
-proof fn passed_on_is_not_negative(rules: [Rule], values: Values) {
+proof fn passed_on_is_not_negative(charges: [Charge], values: Values) {
   require values.are_weights()
-  claim passed_on(rules, :with_markups, values).above >= 0
+  claim passed_on(charges, :with_markups, values).above >= 0
 
-  if rules.size > 0 { passed_on_is_not_negative(rules[..rules.size - 1], values) }
+  if charges.size > 0 {
+    passed_on_is_not_negative(charges[..charges.size - 1], values)
+  }
 }
 
 // Gives a weight of 1 to each accepted pool in the region, and 0 to every other account.
@@ -322,23 +326,23 @@ proof fn traps_are_rejected(plan: Plan, costs: [Landing?]) {
   } by {
     weights = accepted_in(region, costs)
     prove every pool in 0..costs.size {
-      rules_cover(pool, plan.pools[pool].rules, :with_markups, weights)
+      charges_cover(pool, plan.pools[pool].charges(), :with_markups, weights)
     } by {
-      rules = plan.pools[pool].rules
+      charges = plan.pools[pool].charges()
       if weights.at(pool) == 0 {
-        passed_on_is_not_negative(rules, weights)
+        passed_on_is_not_negative(charges, weights)
       } else {
-        passed_on_grows(rules, all_ones(), weights)
+        passed_on_grows(charges, all_ones(), weights)
       }
     }
   }
 }
 
 // Shows that `is_faultless` can be met, by a pool that gets half of its charges back at 150%.
-pub proof fn a_circle_can_be_faultless(plan: Plan, back: Rule, out: Rule) {
-  require plan.pools.size == 1, plan.pools[0].rules == [back, out], back.to == 0, out.to == 1
-  require every rule in [back, out] {
-    every fraction in [rule.share, rule.markup] {
+pub proof fn a_circle_can_be_faultless(plan: Plan, back: Charge, out: Charge) {
+  require plan.pools.size == 1, plan.pools[0].charges() == [back, out], back.to == 0, out.to == 1
+  require every charge in [back, out] {
+    every fraction in [charge.share, charge.markup] {
       fraction.numerator.value() == 1 and fraction.denominator.value() == 2
     }
   }
