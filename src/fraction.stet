@@ -57,16 +57,21 @@ pub fn Fraction.mul(self, other: Fraction) -> Fraction {
 // Reads a percentage such as 12.5%, or a fraction such as 1/3. A bare number could mean either.
 pub fn Fraction.parse(text: Str) -> Fraction? {
   if text.strip_suffix("%") is some(percent) {
-    (units, after_point) = percent.cut('.')
-    if units.is_empty() or after_point == "" { return none }
-    decimals = after_point else ""
-    return Fraction(try parse_digits("{units}{decimals}"), power_of_ten(decimals.size + 2))
+    return (try Fraction.parse_decimal(percent)).mul(Fraction.of(1, 100))
   }
 
   (above, below) = text.cut('/')
   denominator = try parse_digits(try below)
   if denominator.is_zero() { return none }
   Fraction(try parse_digits(above), denominator)
+}
+
+// Reads digits, perhaps with a decimal point between them.
+pub fn Fraction.parse_decimal(text: Str) -> Fraction? {
+  (units, after_point) = text.cut('.')
+  if units.is_empty() or after_point == "" { return none }
+  decimals = after_point else ""
+  Fraction(try parse_digits("{units}{decimals}"), power_of_ten(decimals.size))
 }
 
 fn parse_digits(digits: Str) -> Nat? { Nat.parse_decimal(digits, max_digits: digits.size) }

@@ -20,6 +20,14 @@ test "anything else is refused" {
   expect Fraction.parse(text) is none
 }
 
+test "a weight is digits, perhaps with a decimal point between them" {
+  expect Fraction.parse_decimal("60") == Fraction.of(60)
+  expect Fraction.parse_decimal("022.50") == Fraction.of(45, 2)
+  expect Fraction.parse_decimal("0.0") == Fraction.of(0)
+  text = each("", ".", "-1", "+1", "5%", "1/3", "1,200", "1_200", ".5", "5.", "1.2.3", "1e3", "٣")
+  expect Fraction.parse_decimal(text) is none
+}
+
 test "a rounded percentage is marked" {
   expect Fraction.of(1, 8).percent_text() == "12.5000%"
   expect Fraction.of(0).percent_text() == "0.0000%"

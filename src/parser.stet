@@ -2,6 +2,7 @@
 //
 //     company "UK Sales", France
 //     pool IT, HR
+//     key headcount: "UK Sales" 60, France 22.5, HR 10
 //     rule it-hr: 20% of IT to HR plus 5%
 import scan
 import unicode
@@ -15,13 +16,25 @@ pub data Mistakes { all: List<Mistake> }
 
 type BadLine { message: Text }
 type Token = word(Text) | quoted(Text) | colon | comma
-type Statement = blank | companies(List<Text>) | pools(List<Text>) | rule(WrittenRule)
+
+type Statement =
+  | blank
+  | companies(List<Text>)
+  | pools(List<Text>)
+  | key(name: Text, members: List<(Text, Fraction)>)
+  | rule(WrittenRule)
+
 data WrittenRule { name: Text, from: Text, to: Text, share: Fraction, markup: Fraction }
 
-// A file's statements, before the names in its rules have been looked up.
+// A key's members by name, in the file's order.
+type WrittenKey = Map<Text, WrittenMember>
+data WrittenMember { line: Int, weight: Fraction }
+
+// A file's statements, before the names in its keys and rules have been looked up.
 data Draft {
   pools: List<Pool> = [],
   companies: List<Text> = [],
+  keys: Map<Text, WrittenKey> = Map(),
   rules: List<(Int, WrittenRule)> = [],
   account_lines: Map<Text, Int> = Map(),
   rule_lines: Map<Text, Int> = Map(),
@@ -51,6 +64,18 @@ fn Draft.add(edit self, line: Int, statement: Statement) {
     :pools(names) => for name in names {
       declare(edit @account_lines, name, line)
       @pools.push(Pool { name, line })
+    }
+    :key(name, members) => {
+      edit key = @keys.get_or_insert(name, Map())
+      for (member, weight) in members {
+        if key.get(member) is some(first) {
+          fail BadLine {
+            message: "\"{member}\" is already in the key \"{name}\", on line {first.line}",
+          }
+        }
+
+        key[member] = WrittenMember { line, weight }
+      }
     }
     :rule(rule) => {
       declare(edit @rule_lines, rule.name, line)
@@ -85,13 +110,31 @@ fn Draft.resolve(self) -> Plan {
     }
   }
 
+  mistakes.append(undeclared_members(accounts, @keys))
+
   // Otherwise the wrong file, or one that was saved empty, would pass the check.
   if @pools.is_empty() and @rules.is_empty() {
     mistakes.push(Mistake { line: 1, message: "there are no pools to check" })
   }
 
-  if not mistakes.is_empty() { fail Mistakes { all: mistakes } }
+  if not mistakes.is_empty() {
+    fail Mistakes { all: mistakes.sorted_by(mistake => mistake.line) }
+  }
+
   resolved
+}
+
+fn undeclared_members(accounts: Map<Text, Account>, keys: Map<Text, WrittenKey>) -> List<Mistake> {
+  var mistakes = List<Mistake>()
+  for _, key in keys {
+    for name, member in key {
+      _ = look_up(accounts, name) catch e {
+        mistakes.push(Mistake { line: member.line, message: e.message })
+      }
+    }
+  }
+
+  mistakes
 }
 
 spec fn rule_count(plan: Plan) -> Int { plan.pools.sum(pool => pool.rules.size) }
@@ -170,8 +213,9 @@ fn parse_statement(tokens: [Token]) -> Statement {
     [] => :blank
     [:word("company"), ..] => :companies(parse_names(tokens[1..]))
     [:word("pool"), ..] => :pools(parse_names(tokens[1..]))
+    [:word("key"), ..] => parse_key(tokens[1..])
     [:word("rule"), ..] => :rule(parse_rule(tokens[1..]))
-    else => fail BadLine { message: "expected a line to begin with company, pool or rule" }
+    else => fail BadLine { message: "expected a line to begin with company, pool, key or rule" }
   }
 }
 
@@ -183,6 +227,47 @@ fn parse_names(tokens: [Token]) -> List<Text> {
 
     parse_name(name)
   })
+}
+
+fn parse_key(tokens: [Token]) -> Statement {
+  [named, :colon, ..] = tokens else fail BadLine {
+    message: "expected a key such as: key headcount: \"UK Sales\" 60, France 22.5",
+  }
+
+  name = parse_name(named)
+  if tokens.size == 2 {
+    fail BadLine { message: "this line gives the key \"{name}\" no members" }
+  }
+
+  var members = List<(Text, Fraction)>()
+  for between in tokens[2..].split_where(token => token is :comma) {
+    // The comma in a weight such as 1,200 makes the rest of it look like the next member.
+    if between is [:word(rest)]
+        and Fraction.parse_decimal(rest) is not none
+        and members.last() is some((before, _)) {
+      fail BadLine {
+        message: "either the weight of \"{before}\" has a comma in it, or \"{rest}\" has no weight",
+      }
+    }
+
+    members.push(parse_member(between))
+  }
+
+  :key(name, members)
+}
+
+fn parse_member(tokens: [Token]) -> (Text, Fraction) {
+  [named, ..] = tokens else fail BadLine { message: "a name is missing" }
+  name = parse_name(named)
+  [_, :word(written)] = tokens else fail BadLine {
+    message: "expected just a weight after \"{name}\", with commas between members, and quotes around any name that has a space",
+  }
+
+  weight = Fraction.parse_decimal(written) else fail BadLine {
+    message: "expected a weight such as 60 or 22.5 for \"{name}\", but found \"{written}\"",
+  }
+
+  (name, weight)
 }
 
 fn parse_rule(tokens: [Token]) -> WrittenRule {

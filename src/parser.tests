@@ -150,6 +150,63 @@ test "a rule goes from a declared pool to a declared account" {
   ]
 }
 
+fn key_mistakes(lines: Str) -> List<Text> { mistakes_in("pool IT\ncompany UK, France\n{lines}") }
+
+test "a key may go unused, take several lines, and share its name" {
+  name = each("headcount", "IT", "UK", "r", "key", "\"floor area\"")
+  rule = "rule r: 100% of IT to UK\n"
+  expect parse(
+    "pool IT\ncompany UK\n{rule}key {name}: UK 1.5\nkey {name}:IT 0  # none\nkey x: UK 1"
+  ) == parse("pool IT\ncompany UK\n{rule}")
+}
+
+test "a malformed weight is reported with its member" {
+  weight = each("-1", "5%", "1/3", ".5", "5.", "many")
+  expect key_mistakes("key k: France 1, UK {weight}")
+    == ["3: expected a weight such as 60 or 22.5 for \"UK\", but found \"{weight}\""]
+}
+
+test "a weight isn't cut short at a comma" {
+  expect key_mistakes("key k: UK 1,200" + each("", ", France 800", ",000"))
+    == ["3: either the weight of \"UK\" has a comma in it, or \"200\" has no weight"]
+}
+
+test "a member is a name and one weight" {
+  members =
+    each("UK", "UK, France 1", "IT 1, UK", "UK Sales 60", "UK 1 France 2", "UK 1 200", "UK \"1\"")
+  expect key_mistakes("key k: {members}") == [
+    "3: expected just a weight after \"UK\", with commas between members, and quotes around any name that has a space",
+  ]
+}
+
+test "each line of a key has a name and members" {
+  expect key_mistakes("key k: UK 1\nkey k:") == ["4: this line gives the key \"k\" no members"]
+  line = each(
+    "key",
+    "key k",
+    "key k UK 1",
+    "key : UK 1",
+    "key k: UK 1,",
+    "key k: , UK 1",
+    "key \" \": UK 1",
+  )
+  expect key_mistakes(line).map(text => text[..2]) == ["3:"]
+}
+
+test "a member that's repeated is reported at the repeat" {
+  expect key_mistakes("key k: UK 0, IT 1, UK 0\nkey j: UK 1\nkey k: France 1\nkey k: France 5") == [
+    "3: \"UK\" is already in the key \"k\", on line 3",
+    "6: \"France\" is already in the key \"k\", on line 5",
+  ]
+}
+
+test "each undeclared member is reported at its own line, in order with the rules" {
+  expect key_mistakes("key k: a 0, UK 1, b 1\nrule r: 1% of IT to c\nkey j: d 1\nkey k: e 1")
+    == [(3, "a"), (3, "b"), (4, "c"), (5, "d"), (6, "e")].map(
+      ((line, name)) => "{line}: no pool or company is named \"{name}\""
+    )
+}
+
 test "a file with nothing to check doesn't pass" {
   expect mistakes_in(each("", "# nothing", "company UK")) == ["1: there are no pools to check"]
 }
