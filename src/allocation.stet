@@ -34,16 +34,14 @@ pub fn allocate(plan: Plan) -> Allocation {
   }
 
   // The cost of a pool that leaks or charges double is never accepted.
-  claim every pool, cost in result.costs {
-    cost is none or shares_total_one(plan.pools[pool].charges())
-  }
+  claim every pool, cost in result.costs { cost is none or is_balanced(plan.pools[pool]) }
 
   // Nor is a cost that can reach a rejected pool, so faults can't cancel out.
   claim charges_only_accepted(plan, result.costs)
   claim every route: List<Account> {
     if is_route(plan, route) and result.costs[route[0]] is not none {
       every pool in route {
-        result.costs[pool] is not none and shares_total_one(plan.pools[pool].charges())
+        result.costs[pool] is not none and is_balanced(plan.pools[pool])
       }
     }
   }
@@ -120,6 +118,12 @@ pub spec fn charges_only_accepted(plan: Plan, costs: [Landing?]) -> Bool {
   }
 }
 
+// The pool charges out exactly 100%, and none of its rules is left with nobody to charge.
+pub spec fn is_balanced(pool: Pool) -> Bool {
+  shares_total_one(pool.charges())
+    and every rule in pool.rules { rule.charges.size > 0 or rule.share.numerator.value() == 0 }
+}
+
 pub spec fn shares_total_one(charges: [Charge]) -> Bool {
   total = passed_on(charges, :at_cost, all_ones())
   total.above == total.below
@@ -180,7 +184,7 @@ pub spec fn has_no_exit(plan: Plan, region: Region) -> Bool {
   }
 }
 
-// The region's pools charge only each other and companies, and each one's shares total one. With
+// The region's pools charge only each other and companies, and each one is balanced. With
 // its markups, each passes on less than its own weight, so every round of charges lowers the
 // weighted money in the region. There are such weights just when its charges settle: take each
 // pool's to be all that passes through pools for a unit that starts there, and a company's to be 0.
@@ -190,25 +194,27 @@ pub spec fn is_faultless(plan: Plan, region: Region, values: Values) -> Bool {
       (every to in 0..plan.pools.size {
         if go_to(pool.charges(), to) { region.has(to) }
       })
-        and shares_total_one(pool.charges())
+        and is_balanced(pool)
         and not charges_cover(number, pool.charges(), :with_markups, values)
     }
   }
 }
 
-// Leaves out each pool whose shares don't total exactly 100%.
+// Leaves out each pool whose shares don't total exactly 100%, or that has a stranded rule. That
+// makes no charges, so the pool's other rules could hide it by totalling 100% themselves.
 fn balanced_equations(plan: Plan) -> List<Equation?> {
   claim result.size == plan.pools.size
   claim is_system_of(result, plan, :at_cost)
-  claim every pool in 0..result.size {
-    (result[pool] is not none) == shares_total_one(plan.pools[pool].charges())
-  }
+  claim every pool in 0..result.size { (result[pool] is not none) == is_balanced(plan.pools[pool]) }
 
   var system = List<Equation?>()
   for number, pool in plan.pools {
     row = Equation.of(number, pool.list_charges(), :at_cost)
     proof balance_carries_over(row, plan, number)
-    system.push(if row.total_parts().compare(row.whole) == 0 { row } else { none })
+    totals_one = row.total_parts().compare(row.whole) == 0
+    system.push(
+      if totals_one and not pool.rules.any(rule => rule.is_stranded()) { row } else { none }
+    )
   }
 
   system

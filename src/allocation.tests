@@ -3,8 +3,8 @@ import ./model { Model, many_plans }
 import ./parser
 import ./samples { plan_with }
 
-fn accepted(rules: [Str]) -> List<Bool> {
-  allocate(plan_with(rules)).costs.map(cost => cost is not none)
+fn accepted(rules: [Str], keys: Str = "") -> List<Bool> {
+  allocate(plan_with(rules, keys)).costs.map(cost => cost is not none)
 }
 
 test "markups raise what's billed, and leave the shares alone" {
@@ -36,6 +36,15 @@ test "a rule for 0% is no exit, and no way into trouble" {
 test "a cost is rejected if any of it reaches a runaway circle" {
   rules = ["0.001% of A to B", "99.999% of A to X", "50% of B to B plus 100%", "50% of B to X"]
   expect accepted(rules) == [false, false, true, true]
+}
+
+test "a rule with nobody to charge rejects what reaches it, whatever the other rules total" {
+  rules = ["20% of A by k", "{each(0, 80, 100)}% of A to X", "1% of B to A", "99% of B to X"]
+  expect accepted(rules, "key k: A 1, X 0") == [false, false, true, true]
+}
+
+test "a rule for 0% needs nobody to charge" {
+  expect accepted(["0% of A by k", "100% of A to X"], "key k: A 1")[0]
 }
 
 fn expect_to_match(group: Model) {

@@ -54,6 +54,12 @@ pub fn Fraction.mul(self, other: Fraction) -> Fraction {
   Fraction(@numerator.mul(other.numerator), @denominator.mul(other.denominator))
 }
 
+pub fn Fraction.div(self, other: Fraction) -> Fraction {
+  require not other.is_zero()
+
+  Fraction(@numerator.mul(other.denominator), @denominator.mul(other.numerator))
+}
+
 // Reads a percentage such as 12.5%, or a fraction such as 1/3. A bare number could mean either.
 pub fn Fraction.parse(text: Str) -> Fraction? {
   if text.strip_suffix("%") is some(percent) {

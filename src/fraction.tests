@@ -2,6 +2,7 @@ test "arithmetic is exact, and in lowest terms" {
   third = Fraction.of(1, 3)
   expect third.add(Fraction.of(1, 6)) == Fraction.of(1, 2)
   expect third.mul(Fraction.of(3)) == Fraction.of(1)
+  expect third.div(Fraction.of(2, 9)) == Fraction.of(3, 2)
   expect third.checked_sub(third) == Fraction.of(0)
   expect third.checked_sub(Fraction.of(1, 2)) is none
   expect Fraction.of(50, 98).exact_text() == "25/49"

@@ -148,3 +148,108 @@ test "they are for plans of every size, with every cost accepted, some or none" 
     group => group.pool_count() == 6 and [0, 1, 2, 3, 4, 5].all(pool => group.accepts(pool))
   )
 }
+
+fn expect_run(arguments: Str, rules: Str, expected: CommandResult) {
+  with_tool(() => {
+    write_file("group.rules", rules)
+    expect run_command(arguments) == expected
+  })
+}
+
+test "pools that are shared by one key charge each other" with scenarios {
+  rules = """
+    company "UK Sales", France
+    pool IT, HR
+    key headcount: "UK Sales" 60, France 30
+    key headcount: IT 10, HR 10
+    rule it: 100% of IT by headcount plus 5%
+    rule hr: 100% of HR by headcount
+    """
+  printed = """
+    IT: accepted
+      lands at      share  with markups  exact share
+      UK Sales  ~66.6667%     ~70.0354%  2/3
+      France    ~33.3333%     ~35.0177%  1/3
+      (total)   100.0000%    ~105.0531%  1
+      markups add ~5.0505% on the cost, and ~0.0026% on other markups
+
+    HR: accepted
+      lands at      share  with markups  exact share
+      UK Sales  ~66.6667%     ~67.0035%  2/3
+      France    ~33.3333%     ~33.5018%  1/3
+      (total)   100.0000%    ~100.5053%  1
+      markups add ~0.5051% on the cost, and ~0.0003% on other markups
+
+    group.rules:5: warning: markup on markup: IT adds a markup in
+      line 5, rule it: 100% of IT by headcount plus 5%
+      to charges that were already marked up in
+      line 5, rule it: 100% of IT by headcount plus 5%
+
+    2 of 2 costs accepted, 0 errors, 1 warning
+
+    """
+  expect_run("group.rules", rules, CommandResult { stdout: printed })
+}
+
+test "circles by key are rejected, with each rule shown once" with scenarios {
+  rules = """
+    company UK
+    pool Treasury, Tax, Research, Patents
+    key loans: Treasury 5, Tax 2, UK 0
+    key licences: Research 19, Patents 19, UK 1
+    rule treasury: 100% of Treasury by loans
+    rule tax: 100% of Tax by loans
+    rule research: 100% of Research by licences plus 8%
+    rule patents: 100% of Patents by licences plus 8%
+    """
+  printed = """
+    Treasury: rejected, because of the circle with no exit at line 5
+
+    Tax: rejected, because of the circle with no exit at line 5
+
+    Research: rejected, because of the runaway circle at line 7
+
+    Patents: rejected, because of the runaway circle at line 7
+
+    group.rules:5: error: circle with no exit: nothing that enters Treasury, Tax is ever charged to a company
+      line 5, rule treasury: 100% of Treasury by loans
+      line 6, rule tax: 100% of Tax by loans
+
+    group.rules:7: error: runaway circle: charges never settle in Research, Patents, as at least 105.2676% of what enters Patents comes back to it
+      line 7, rule research: 100% of Research by licences plus 8%
+      line 8, rule patents: 100% of Patents by licences plus 8%
+
+    group.rules:7: warning: markup on markup: Research adds a markup in
+      line 7, rule research: 100% of Research by licences plus 8%
+      to charges that were already marked up in
+      line 8, rule patents: 100% of Patents by licences plus 8%
+
+    group.rules:8: warning: markup on markup: Patents adds a markup in
+      line 8, rule patents: 100% of Patents by licences plus 8%
+      to charges that were already marked up in
+      line 7, rule research: 100% of Research by licences plus 8%
+
+    0 of 4 costs accepted, 2 errors, 2 warnings
+
+    """
+  expect_run("group.rules", rules, CommandResult { exit_code: 1, stdout: printed })
+}
+
+test "a mistake in a key or its use exits with 2, giving the line and the name" with scenarios {
+  (lines, message) = each(
+    (
+      "key headcount: UK 60, France 30\nkey headcount: France 5\nrule it: 100% of IT by headcount",
+      "4: error: \"France\" is already in the key \"headcount\", on line 3",
+    ),
+    (
+      "key turnover: UK 1,200, France 800\nrule it: 100% of IT by turnover",
+      "3: error: either the weight of \"UK\" has a comma in it, or \"200\" has no weight",
+    ),
+    (
+      "key headcount: UK 60, France 30\nrule it: 100% of IT by headcount except Spain",
+      "4: error: \"Spain\" isn't in the key \"headcount\", so it can't be excepted",
+    ),
+  )
+  refusal = CommandResult { exit_code: 2, stderr: "group.rules:{message}\n" }
+  expect_run("group.rules", "company UK, France, Spain\npool IT\n{lines}\n", refusal)
+}

@@ -4,10 +4,11 @@
 //     pool IT, HR
 //     key headcount: "UK Sales" 60, France 22.5, HR 10
 //     rule it-hr: 20% of IT to HR plus 5%
+//     rule it: 80% of IT by headcount except France, HR plus 5%
 import scan
 import unicode
 import ./fraction { Fraction }
-import ./plan { Account, Plan, Pool, Rule }
+import ./plan { Account, Member, Plan, Pool, Rule, Split, Target }
 
 pub data Mistake { line: Int, message: Text }
 
@@ -24,7 +25,15 @@ type Statement =
   | key(name: Text, members: List<(Text, Fraction)>)
   | rule(WrittenRule)
 
-data WrittenRule { name: Text, from: Text, to: Text, share: Fraction, markup: Fraction }
+data WrittenRule {
+  name: Text,
+  from: Text,
+  target: WrittenTarget,
+  share: Fraction,
+  markup: Fraction,
+}
+
+type WrittenTarget = to(Text) | by_key(key: Text, excepted: List<Text>)
 
 // A key's members by name, in the file's order.
 type WrittenKey = Map<Text, WrittenMember>
@@ -39,6 +48,9 @@ data Draft {
   account_lines: Map<Text, Int> = Map(),
   rule_lines: Map<Text, Int> = Map(),
 }
+
+// `weighted` has the members whose weight is above 0, so that the others cost a rule no time.
+data AllocationKey { names: Set<Text>, weighted: List<(Text, Member)> }
 
 pub fn parse(text: Str) -> Plan {
   var draft = Draft {}, mistakes = List<Mistake>()
@@ -101,16 +113,19 @@ fn Draft.resolve(self) -> Plan {
   var accounts = Map<Text, Account>()
   for number, name in @pools.map(pool => pool.name) + @companies { accounts[name] = number }
 
+  var member_mistakes = List<Mistake>()
+  keys = resolve_keys(accounts, @keys, edit member_mistakes)
+
   var resolved = Plan { pools: @pools, companies: @companies }, mistakes = List<Mistake>()
   for at, (line, written) in @rules {
     invariant rule_count(resolved) + mistakes.size == at
 
-    add_rule(edit resolved, accounts, line, written) catch e {
+    add_rule(edit resolved, accounts, keys, line, written) catch e {
       mistakes.push(Mistake { line, message: e.message })
     }
   }
 
-  mistakes.append(undeclared_members(accounts, @keys))
+  mistakes.append(member_mistakes)
 
   // Otherwise the wrong file, or one that was saved empty, would pass the check.
   if @pools.is_empty() and @rules.is_empty() {
@@ -124,22 +139,41 @@ fn Draft.resolve(self) -> Plan {
   resolved
 }
 
-fn undeclared_members(accounts: Map<Text, Account>, keys: Map<Text, WrittenKey>) -> List<Mistake> {
-  var mistakes = List<Mistake>()
-  for _, key in keys {
-    for name, member in key {
-      _ = look_up(accounts, name) catch e {
+// Adds a mistake for each member that isn't declared.
+fn resolve_keys(
+  accounts: Map<Text, Account>,
+  keys: Map<Text, WrittenKey>,
+  edit mistakes: List<Mistake>,
+) -> Map<Text, AllocationKey> {
+  var resolved = Map<Text, AllocationKey>()
+  for key, members in keys {
+    var weighted = List<(Text, Member)>()
+    for name, member in members {
+      account = look_up(accounts, name) catch e {
         mistakes.push(Mistake { line: member.line, message: e.message })
+        continue
+      }
+
+      if not member.weight.is_zero() {
+        weighted.push((name, Member { account, weight: member.weight }))
       }
     }
+
+    resolved[key] = AllocationKey { names: Set.of(members.keys()), weighted }
   }
 
-  mistakes
+  resolved
 }
 
 spec fn rule_count(plan: Plan) -> Int { plan.pools.sum(pool => pool.rules.size) }
 
-fn add_rule(edit resolved: Plan, accounts: Map<Text, Account>, line: Int, rule: WrittenRule) {
+fn add_rule(
+  edit resolved: Plan,
+  accounts: Map<Text, Account>,
+  keys: Map<Text, AllocationKey>,
+  line: Int,
+  rule: WrittenRule,
+) {
   claim rule_count(resolved) == rule_count(old resolved) + if succeeds { 1 } else { 0 }
 
   from = look_up(accounts, rule.from)
@@ -147,8 +181,27 @@ fn add_rule(edit resolved: Plan, accounts: Map<Text, Account>, line: Int, rule: 
     fail BadLine { message: "\"{rule.from}\" is a company, and only a pool can charge costs out" }
   }
 
-  to = look_up(accounts, rule.to)
-  resolved.pools[from].rules.push(Rule(rule.name, line, from, to, rule.share, rule.markup))
+  target: Target = match rule.target {
+    :to(name) => :to(look_up(accounts, name))
+    :by_key(name, excepted) => :by_key(Frozen.of(split_by(keys, name, from, excepted)))
+  }
+
+  resolved.pools[from].rules.push(Rule(rule.name, line, from, target, rule.share, rule.markup))
+}
+
+fn split_by(keys: Map<Text, AllocationKey>, name: Str, from: Account, excepted: [Text]) -> Split {
+  key = keys.get(name) else fail BadLine { message: "no key is named \"{name}\"" }
+  if excepted.first_where(member => not key.names.has(member)) is some(stranger) {
+    fail BadLine { message: "\"{stranger}\" isn't in the key \"{name}\", so it can't be excepted" }
+  }
+
+  left_out = Set.of(excepted)
+  var recipients = List<Member>()
+  for (member_name, member) in key.weighted {
+    if member.account != from and not left_out.has(member_name) { recipients.push(member) }
+  }
+
+  Split { key: name, excepted, recipients }
 }
 
 fn look_up(accounts: Map<Text, Account>, name: Str) -> Account {
@@ -271,13 +324,19 @@ fn parse_member(tokens: [Token]) -> (Text, Fraction) {
 }
 
 fn parse_rule(tokens: [Token]) -> WrittenRule {
-  [name, :colon, :word(share), :word("of"), from, :word("to"), to, ..] = tokens else fail BadLine {
-    message: "expected a rule such as: rule it-uk: 40% of IT to \"UK Sales\" plus 5%",
-  }
+  [name, :colon, :word(share), :word("of"), from, :word("to") | :word("by"), target, ..] = tokens
+    else fail BadLine {
+      message: "expected a rule such as: rule it-uk: 40% of IT to \"UK Sales\" plus 5%, or: rule it: 60% of IT by headcount",
+    }
 
-  markup = match tokens[7..] {
+  is_by_key = tokens[5] is :word("by")
+  (excepted, rest) = if is_by_key { parse_except(tokens[7..]) } else { (List<Text>(), tokens[7..]) }
+  markup = match rest {
     [] => Fraction.of(0)
     [:word("plus"), :word(rate)] => parse_rate(rate)
+    _ if is_by_key => fail BadLine {
+      message: "expected the rule to end after its key, or with some of this, in this order: except France, \"UK Sales\" plus 5%",
+    }
     else => fail BadLine {
       message: "expected the rule to end after its recipient, or with a markup such as: plus 5%",
     }
@@ -286,10 +345,23 @@ fn parse_rule(tokens: [Token]) -> WrittenRule {
   WrittenRule {
     name: parse_name(name),
     from: parse_name(from),
-    to: parse_name(to),
+    target: if is_by_key { :by_key(parse_name(target), excepted) } else { :to(parse_name(target)) },
     share: parse_rate(share),
     markup,
   }
+}
+
+// Returns the names after `except`, if it comes first, and the tokens that follow them. Only the
+// commas say where the names end, since one of them may be `plus`.
+fn parse_except(tokens: [Token]) -> (List<Text>, [Token]) {
+  var names = Set<Text>(), rest = tokens
+  while rest.first() == if names.is_empty() { Token.word("except") } else { Token.comma } {
+    name = parse_name(rest.get(1) else fail BadLine { message: "a name is missing" })
+    if not names.add(name) { fail BadLine { message: "\"{name}\" is excepted twice" } }
+    rest = rest[2..]
+  }
+
+  (names.keys(), rest)
 }
 
 fn parse_name(token: Token) -> Text {

@@ -21,8 +21,22 @@ test "a rule is read with its pool, recipient, share and markup" {
   expect read.companies == ["France", "UK #1, Ltd"]
   expect read.pools[0] == Pool { name: "HR", line: 5 }
   expect read.pools[1].rules == [
-    Rule("it-uk", line: 2, from: 1, to: 3, share: Fraction.of(2, 3), markup: Fraction.of(3, 40)),
-    Rule("back office", line: 6, from: 1, to: 0, share: Fraction.of(1, 8), markup: Fraction.of(0)),
+    Rule(
+      "it-uk",
+      line: 2,
+      from: 1,
+      target: :to(3),
+      share: Fraction.of(2, 3),
+      markup: Fraction.of(3, 40),
+    ),
+    Rule(
+      "back office",
+      line: 6,
+      from: 1,
+      target: :to(0),
+      share: Fraction.of(1, 8),
+      markup: Fraction.of(0),
+    ),
   ]
 }
 
@@ -207,6 +221,74 @@ test "each undeclared member is reported at its own line, in order with the rule
     )
 }
 
+test "a rule by key is split among the members that aren't left out, in the key's order" {
+  read = parse("""
+    key headcount: Spain 4, "UK Sales" 60, France 22.5, Dormant 0.0
+    rule it: 80% of IT by headcount except Tax, France plus 5%
+    key headcount: IT 8, Tax 1, HR 0.5
+    pool IT, HR, Tax
+    company "UK Sales", France, Spain, Dormant
+    """)
+  rule = read.pools[0].rules[0]
+  :by_key(split) = rule.target else panic("the rule is by key")
+  expect split.key == "headcount" and split.excepted == ["Tax", "France"]
+  expect rule.charges.map(charge => "{read.name_of(charge.to)} {charge.share.exact_text()}")
+    == ["Spain 32/645", "UK Sales 32/43", "HR 4/645"]
+  expect rule.charges.all(charge => charge.markup == Fraction.of(1, 20))
+}
+
+test "the words of a rule by key can be names too" {
+  names =
+    "pool by\ncompany plus, except, key\nkey except: plus 1, except 1, key 1\nkey plus: key 1\n"
+  (target, charged, markup) = each(
+    ("to except", "except", "0%"),
+    ("by plus plus 5%", "key", "5%"),
+    ("by except", "plus except key", "0%"),
+    ("by except except plus", "except key", "0%"),
+    ("by except except plus plus 5%", "except key", "5%"),
+    ("by except except except, plus plus 5%", "key", "5%"),
+  )
+  read = parse("{names}rule key: 100% of by {target}")
+  rule = read.pools[0].rules[0]
+  expect rule.charged().map(to => read.name_of(to)).join(" ") == charged
+  expect rule.markup.rate_text() == markup
+}
+
+test "a malformed rule by key is reported" {
+  target = each(
+    "by",
+    "by k except",
+    "by k except UK,",
+    "by k except , UK",
+    "by k except UK France",
+    "by k except plus 5%",
+    "by k except UK except France",
+    "by k plus 5% except UK",
+    "by k, UK",
+    "by k \"except\" UK",
+    "by k to UK",
+    "to UK except France",
+  )
+  expect key_mistakes("key k: UK 1, France 1\nrule r: 1% of IT {target}").map(text => text[..2])
+    == ["4:"]
+}
+
+test "a rule names a declared key, and excepts only its members, once each" {
+  (target, message) = each(
+    ("UK", "no key is named \"UK\""),
+    ("k except UK, France", "\"France\" isn't in the key \"k\", so it can't be excepted"),
+    ("k except IT", "\"IT\" isn't in the key \"k\", so it can't be excepted"),
+    ("k except Spain", "\"Spain\" isn't in the key \"k\", so it can't be excepted"),
+    ("k except UK, \"UK\"", "\"UK\" is excepted twice"),
+  )
+  expect key_mistakes("key k: UK 0\nrule r: 0% of IT by {target}") == ["4: {message}"]
+}
+
+test "an undeclared member isn't blamed on the rules that use its key" {
+  expect key_mistakes("key k: Spain 1\nrule r: 1% of IT by k except Spain")
+    == ["3: no pool or company is named \"Spain\""]
+}
+
 test "a file with nothing to check doesn't pass" {
   expect mistakes_in(each("", "# nothing", "company UK")) == ["1: there are no pools to check"]
 }
@@ -230,8 +312,8 @@ test "every rule is read as written, in any order and layout" (seed: u64) {
     pool = read.pools.first_where(pool => pool.name == group.name_of(charge.from))
       else panic("the pool is read")
     rule = pool.rules.first_where(rule => rule.name == "{number}") else panic("the rule is read")
-    expect read.name_of(rule.from) == pool.name
-      and read.name_of(rule.to) == group.name_of(charge.to)
+    :to(to) = rule.target else panic("the rule has one recipient")
+    expect read.name_of(rule.from) == pool.name and read.name_of(to) == group.name_of(charge.to)
     expect rule.share == Fraction.of(u64(charge.weight), u64(group.wholes[charge.from]))
     expect rule.markup == Fraction.of(u64(charge.markup_percent), 100)
     expect text.lines()[rule.line - 1].replace("\u{a0}", " ").words().get(1) == "{number}:"

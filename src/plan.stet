@@ -7,30 +7,64 @@ pub type Account = Size
 // A share of everything in a pool that goes to one account, with a markup, which may be zero.
 pub data Charge { to: Account, share: Fraction, markup: Fraction }
 
-// A rule as it was written, which messages show, and the charges that it comes to.
+// A pool or a company in an allocation key.
+pub data Member { account: Account, weight: Fraction }
+
+// `recipients` has the key's members in order, but for the rule's own pool, those that are
+// excepted, and those of weight 0.
+pub data Split { key: Text, excepted: List<Text>, recipients: List<Member> }
+
+pub fn Split.total_weight(self) -> Fraction {
+  var total = Fraction.of(0)
+  for member in @recipients { total = total.add(member.weight) }
+  total
+}
+
+// Divides a share among the recipients, in proportion to their weights.
+fn Split.charges(self, share: Fraction, markup: Fraction) -> List<Charge> {
+  total = @total_weight()
+  @recipients.map(member => Charge {
+    to: member.account,
+    share: share.mul(member.weight).div(total),
+    markup,
+  })
+}
+
+pub type Target = to(Account) | by_key(Frozen<Split>)
+
+// A rule as it was written, which messages show, and the charges that it comes to. Warnings copy
+// a rule many times, so what grows with its key is shared.
 pub type Rule {
   pub readonly name: Text,
   pub readonly line: Int,
   pub readonly from: Account,
-  pub readonly to: Account,
+  pub readonly target: Target,
   pub readonly share: Fraction,
   pub readonly markup: Fraction,
-  pub readonly charges: List<Charge>,
+  pub readonly charges: Frozen<List<Charge>>,
 }
 
 pub fn Rule.new(
   name: Str,
   line: Int,
   from: Account,
-  to: Account,
+  take target: Target,
   share: Fraction,
   markup: Fraction,
 ) -> Rule {
-  Rule { name, line, from, to, share, markup, charges: [Charge { to, share, markup }] }
+  charges: List<Charge> = match target {
+    :to(account) => [Charge { to: account, share, markup }]
+    :by_key(split) => split.charges(share, markup)
+  }
+
+  Rule { name, line, from, target, share, markup, charges: Frozen.of(charges) }
 }
 
-// A rule for 0% is allowed, but it isn't part of a circle, or a way out of one.
-pub fn Rule.carries_cost(self) -> Bool { not @share.is_zero() }
+// A rule that carries nothing isn't part of a circle, or a way out of one.
+pub fn Rule.carries_cost(self) -> Bool { not @share.is_zero() and not @charges.is_empty() }
+
+// Whether the rule takes a share of its pool, and has nobody to charge it to.
+pub fn Rule.is_stranded(self) -> Bool { not @share.is_zero() and @charges.is_empty() }
 
 // The accounts that the rule charges something to.
 pub fn Rule.charged(self) -> List<Account> {

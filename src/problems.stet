@@ -10,19 +10,26 @@ pub data Circle { pools: List<Account>, rules: List<Rule> }
 pub type Fault =
   | leak(total: Fraction)
   | double_charge(total: Fraction)
+  | nobody_to_charge(Rule)
   | no_exit(Circle)
   | runaway(Circle, Runaway)
 
 // For a circle, `pool` is its first member.
 pub data Problem { pool: Account, line: Int, fault: Fault }
 
-// Returns every problem, in the order of their lines.
+// Returns every problem, in the order of their lines. On one line, a wrong total comes first.
 pub fn find(plan: Plan, runaways: [Runaway]) -> List<Problem> {
   var problems = List<Problem>()
   for number, pool in plan.pools {
     if imbalance(pool.rules) is some(fault) {
       line = pool.rules.first()?.line else pool.line
       problems.push(Problem { pool: number, line, fault })
+    }
+
+    for rule in pool.rules {
+      if rule.is_stranded() {
+        problems.push(Problem { pool: number, line: rule.line, fault: :nobody_to_charge(rule) })
+      }
     }
   }
 
@@ -41,7 +48,7 @@ pub fn causes(plan: Plan, problems: [Problem]) -> List<Int?> {
   var reached = charges_between_pools(plan).first_goal(problems.map(problem => problem.pool))
   for at, problem in reverse problems {
     match problem.fault {
-      :leak(_) | :double_charge(_) => reached[problem.pool] = at
+      :leak(_) | :double_charge(_) | :nobody_to_charge(_) => reached[problem.pool] = at
       :no_exit(circle) | :runaway(circle, _) => for pool in circle.pools { reached[pool] = at }
     }
   }

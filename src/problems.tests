@@ -11,13 +11,14 @@ fn Problem.written(self) -> Text {
   match @fault {
     :leak(total) => "leak {@pool} {total.exact_text()}"
     :double_charge(total) => "double {@pool} {total.exact_text()}"
+    :nobody_to_charge(rule) => "nobody {rule.name}"
     :no_exit(circle) => "no exit {circle.rule_names()}"
     :runaway(circle, _) => "runaway {circle.rule_names()}"
   }
 }
 
-fn problems_in(rules: [Str]) -> List<Text> {
-  problems_of(plan_with(rules)).map(problem => problem.written())
+fn problems_in(rules: [Str], keys: Str = "") -> List<Text> {
+  problems_of(plan_with(rules, keys)).map(problem => problem.written())
 }
 
 test "a leak and a double charge are each located" {
@@ -59,6 +60,24 @@ test "a pool's own problem is named before one that it reaches" {
 test "a circle is the own problem of each of its members" {
   plan = plan_with(["90% of C to X", "100% of A to B plus 50%", "90% of B to A", "10% of B to C"])
   expect causes(plan, problems_of(plan)) == [1, 1, 0, none]
+}
+
+test "a rule with nobody to charge counts in the total, and comes after a wrong one" {
+  expect problems_in(["20% of A by k", "80% of A to X"], "key k: A 1") == ["nobody r1"]
+  expect problems_in(["20% of A by k", "100% of A to A", "1% of A by k"], "key k: A 1")
+    == ["double 0 121/100", "nobody r1", "no exit r2", "nobody r3"]
+}
+
+test "those left out of a split are no exit from a circle, and no link in one" {
+  keys = "key k: A 1, B 1, C 1, X 0, Y 1"
+  rules = ["100% of A by k except C, Y", "100% of B by k except Y, C", "100% of C by k except Y"]
+  expect problems_in(rules, keys) == ["no exit r1 r2"]
+}
+
+test "a rule that charges both inside and outside a circle is a member, once, and an exit" {
+  rules = ["100% of A by k plus 100%", "100% of B to A", "100% of C to A"]
+  expect problems_in(rules, "key k: B 1, C 1, X 2") == ["runaway r1 r2 r3"]
+  expect problems_in(rules, "key k: B 1, C 1, X 2.01") == []
 }
 
 // Written as `Problem.written` writes them, in no particular order.

@@ -3,7 +3,7 @@ import unicode
 import ./allocation { Landing }
 import ./fraction { Fraction }
 import ./markups { Markup }
-import ./plan { Plan, Rule }
+import ./plan { Plan, Rule, Target }
 import ./problems { Circle, Fault, Problem }
 import ./warnings { Warning }
 
@@ -140,10 +140,11 @@ fn markup_line(markup: Markup) -> Text {
 }
 
 table title(fault: Fault) -> Str {
-  :leak(_)          => "leak"
-  :double_charge(_) => "double charge"
-  :no_exit(_)       => "circle with no exit"
-  :runaway(_, _)    => "runaway circle"
+  :leak(_)             => "leak"
+  :double_charge(_)    => "double charge"
+  :nobody_to_charge(_) => "leak"
+  :no_exit(_)          => "circle with no exit"
+  :runaway(_, _)       => "runaway circle"
 }
 
 // A sentence, and then a line for each rule that's involved.
@@ -160,6 +161,11 @@ fn explain(plan: Plan, problem: Problem) -> Text {
       excess = total.checked_sub(whole) else panic("a double charge is over 100%")
       "{pool.name} charges out {total.rate_text()} of its costs, which is {excess.rate_text()} too much\n"
         + rule_list(plan, pool.rules)
+    }
+    :nobody_to_charge(rule) => {
+      :by_key(split) = rule.target else panic("only a key can leave nobody to charge")
+      "{split.key} leaves {pool.name} nobody to charge, so {rule.share.rate_text()} lands nowhere\n"
+        + rule_list(plan, [rule])
     }
     :no_exit(circle) =>
       "nothing that enters {member_names(plan, circle)} is ever charged to a company\n"
@@ -179,8 +185,8 @@ fn warning_text(plan: Plan, warning: Warning) -> Text {
     :stacked_markups(above, beneath) =>
       "markup on markup: {pool} adds a markup in\n{rule_list(plan, above)}"
         + "  to charges that were already marked up in\n{rule_list(plan, beneath)}"
-    :repeated_charge(rules) =>
-      "possible double charge: {pool} charges {plan.name_of(first.to)} more than once\n"
+    :repeated_charge(to, rules) =>
+      "possible double charge: {pool} charges {plan.name_of(to)} more than once\n"
         + rule_list(plan, rules)
   }
 }
@@ -194,7 +200,15 @@ fn rule_list(plan: Plan, rules: [Rule]) -> Text {
 }
 
 fn rule_text(plan: Plan, rule: Rule) -> Text {
-  charge = "{rule.share.rate_text()} of {plan.name_of(rule.from)} to {plan.name_of(rule.to)}"
+  charge = "{rule.share.rate_text()} of {plan.name_of(rule.from)} {target_text(plan, rule.target)}"
   markup = if rule.markup.is_zero() { "" } else { " plus {rule.markup.rate_text()}" }
   "rule {rule.name}: {charge}{markup}"
+}
+
+fn target_text(plan: Plan, target: Target) -> Text {
+  match target {
+    :to(account) => "to {plan.name_of(account)}"
+    :by_key(split) if split.excepted.is_empty() => "by {split.key}"
+    :by_key(split) => "by {split.key} except {split.excepted.join(", ")}"
+  }
 }

@@ -74,6 +74,7 @@ fn expected_error(group: Model, plan: Plan, problem: Problem) -> Text {
   match problem.fault {
     :leak(_) => "leak: {total} of its costs, so {gap} lands nowhere\n{own_rules}"
     :double_charge(_) => "double charge: {total} of its costs, which is {gap} too much\n{own_rules}"
+    :nobody_to_charge(_) => panic("the model has no keys")
     :no_exit(circle) =>
       "circle with no exit: nothing that enters {members} is ever charged to a company\n"
         + listing(group, circle.rules)
@@ -90,7 +91,7 @@ fn expected_warning(group: Model, warning: Warning) -> Text {
     :stacked_markups(above, beneath) =>
       "markup on markup: {from} adds a markup in\n{listing(group, above)}"
         + "  to charges that were already marked up in\n{listing(group, beneath)}"
-    :repeated_charge(rules) =>
+    :repeated_charge(_, rules) =>
       "possible double charge: {from} charges {to} more than once\n{listing(group, rules)}"
   }
 }

@@ -4,12 +4,12 @@ import ./plan { Plan }
 
 // A, B, C and D are accounts 0 to 3, and X and Y are 4 and 5. The rules are named r1, r2 and so on,
 // after their lines. A pool that's given no rules charges everything to Y.
-pub fn plan_with(rules: [Str]) -> Plan {
+pub fn plan_with(rules: [Str], keys: Str = "") -> Plan {
   var text = ""
   for index, rule in rules { text.add("rule r{index + 1}: {rule}\n") }
   for pool in ["A", "B", "C", "D"] {
     if not text.contains(" of {pool} ") { text.add("rule rest-{pool}: 100% of {pool} to Y\n") }
   }
 
-  parser.parse("{text}pool A, B, C, D\ncompany X, Y\n")
+  parser.parse("{text}pool A, B, C, D\ncompany X, Y\n{keys}")
 }

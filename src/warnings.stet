@@ -5,12 +5,12 @@ pub type Warning =
   // The markups that a pool adds, and those that are already in what it receives.
   | stacked_markups(above: List<Rule>, beneath: List<Rule>)
   // Rules that charge one pool to the same recipient.
-  | repeated_charge(List<Rule>)
+  | repeated_charge(to: Account, rules: List<Rule>)
 
 // The rule that the warning is reported at.
 pub fn Warning.first_rule(self) -> read Rule {
   match self {
-    :stacked_markups(rules, _) | :repeated_charge(rules) => rules[0]
+    :stacked_markups(rules, _) | :repeated_charge(_, rules) => rules[0]
   }
 }
 
@@ -19,12 +19,8 @@ pub fn find(plan: Plan) -> List<Warning> {
   incoming = rules_by_recipient(plan)
   var found = List<Warning>()
   for number, pool in plan.pools {
-    charges = pool.rules.filter(rule => rule.carries_cost())
-    for _, rules in charges.group_by(rule => rule.to) {
-      if rules.size > 1 { found.push(:repeated_charge(rules)) }
-    }
-
-    above = charges.filter(rule => not rule.markup.is_zero())
+    found.append(repeated_charges(pool.rules))
+    above = pool.rules.filter(rule => rule.carries_cost() and not rule.markup.is_zero())
     if above.is_empty() { continue }
     beneath = markups_reaching(number, incoming)
     if not beneath.is_empty() { found.push(:stacked_markups(above, beneath)) }
@@ -33,12 +29,30 @@ pub fn find(plan: Plan) -> List<Warning> {
   found.sorted_by(warning => warning.first_rule().line)
 }
 
+fn repeated_charges(rules: [Rule]) -> List<Warning> {
+  var positions = Map<Account, List<Int>>()
+  for at, rule in rules {
+    for to in rule.charged() { positions.get_or_insert(to, []).push(at) }
+  }
+
+  var found = List<Warning>()
+  for to, repeats in positions {
+    if repeats.size > 1 {
+      found.push(:repeated_charge(to, repeats.map(at => rules[at])))
+    }
+  }
+
+  found
+}
+
 // For each pool, the rules that charge something to it.
 fn rules_by_recipient(plan: Plan) -> List<List<Rule>> {
   var incoming = List.filled(plan.pools.size, List<Rule>())
   for pool in plan.pools {
     for rule in pool.rules {
-      if rule.carries_cost() and plan.is_pool(rule.to) { incoming[rule.to].push(rule) }
+      for to in rule.charged() {
+        if plan.is_pool(to) { incoming[to].push(rule) }
+      }
     }
   }
 
@@ -58,5 +72,8 @@ fn markups_reaching(pool: Account, incoming: [List<Rule>]) -> List<Rule> {
     }
   }
 
-  markups.sorted_by(rule => rule.line)
+  // A rule by key may be on several routes.
+  markups.sort_by(rule => rule.line)
+  markups.dedup_by(rule => rule.line)
+  markups
 }

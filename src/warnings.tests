@@ -7,12 +7,12 @@ fn names_of(rules: [Rule]) -> Text { rules.map(rule => rule.name).join(" ") }
 fn Warning.written(self) -> Text {
   match self {
     :stacked_markups(above, beneath) => "{names_of(above)} on {names_of(beneath)}"
-    :repeated_charge(repeats) => "repeated {names_of(repeats)}"
+    :repeated_charge(_, repeats) => "repeated {names_of(repeats)}"
   }
 }
 
-fn warnings_in(rules: [Str]) -> List<Text> {
-  find(plan_with(rules)).map(warning => warning.written())
+fn warnings_in(rules: [Str], keys: Str = "") -> List<Text> {
+  find(plan_with(rules, keys)).map(warning => warning.written())
 }
 
 test "a markup is followed through pools that charge at cost" {
@@ -32,6 +32,15 @@ test "a markup in a circle lands on top of itself" {
 test "markups on separate routes, or on nothing, aren't stacked" {
   expect warnings_in(["50% of A to B plus 5%", "50% of A to C", "100% of C to X plus 5%"]) == []
   expect warnings_in(["0% of A to B plus 5%", "100% of A to X", "100% of B to X plus 5%"]) == []
+}
+
+test "a rule by key is beneath a markup once, however many of its parts are" {
+  rules = ["100% of A by k plus 5%", "100% of B to C", "100% of C by k except B plus 5%"]
+  expect warnings_in(rules, "key k: B 1, C 1, X 1, Y 1") == ["r3 on r1"]
+}
+
+test "a markup with nobody to charge falls on nothing" {
+  expect warnings_in(["100% of A to B plus 5%", "100% of B by k plus 5%"], "key k: B 1") == []
 }
 
 test "a recipient that's charged twice from one pool is pointed out" {

@@ -7,7 +7,7 @@ spec fn is_sound(landing: Landing, plan: Plan, pool: Int) -> Bool {
   names_no_pool(landing.at_cost, plan.pools.size)
     and names_no_pool(landing.with_markups, plan.pools.size)
     and landing.at_cost.terms.sum(term => term.parts.value()) == landing.at_cost.whole.value()
-    and (0 <= pool < plan.pools.size and shares_total_one(plan.pools[pool].charges()))
+    and (0 <= pool < plan.pools.size and is_balanced(plan.pools[pool]))
     and (every values: Values {
       if never_drains(plan, values) { values.at(pool) <= 0 }
     })
@@ -266,8 +266,7 @@ proof fn faultless_regions_settle(plan: Plan, balanced: [Equation?], marked_up: 
   require balanced.size == plan.pools.size, is_system_of(balanced, plan, :at_cost)
   require marked_up.size == plan.pools.size, is_system_of(marked_up, plan, :with_markups)
   require every pool in 0..plan.pools.size {
-    marked_up[pool] is not none
-      and (balanced[pool] is not none) == shares_total_one(plan.pools[pool].charges())
+    marked_up[pool] is not none and (balanced[pool] is not none) == is_balanced(plan.pools[pool])
   }
 
   claim every region: Region {
