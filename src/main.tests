@@ -253,3 +253,41 @@ test "a mistake in a key or its use exits with 2, giving the line and the name" 
   refusal = CommandResult { exit_code: 2, stderr: "group.rules:{message}\n" }
   expect_run("group.rules", "company UK, France, Spain\npool IT\n{lines}\n", refusal)
 }
+
+test "recipients that are charged twice by the same rules share a warning" with scenarios {
+  rules = """
+    company UK, France, Spain
+    pool Legal, Tax
+    key turnover: Spain 1, France 1, UK 1
+    rule legal-fr: 10% of Legal to France
+    rule legal: 90% of Legal by turnover
+    rule tax: 100% of Tax by turnover
+    rule tax-old: 25% of Tax by turnover except France
+    """
+  printed = """
+    Legal: accepted
+      lands at      share  with markups  exact share
+      UK         30.0000%      30.0000%  3/10
+      France     40.0000%      40.0000%  2/5
+      Spain      30.0000%      30.0000%  3/10
+      (total)   100.0000%     100.0000%  1
+
+    Tax: rejected, because of the double charge at line 6
+
+    group.rules:6: error: double charge: Tax charges out 125% of its costs, which is 25% too much
+      line 6, rule tax: 100% of Tax by turnover
+      line 7, rule tax-old: 25% of Tax by turnover except France
+
+    group.rules:4: warning: possible double charge: Legal charges France more than once
+      line 4, rule legal-fr: 10% of Legal to France
+      line 5, rule legal: 90% of Legal by turnover
+
+    group.rules:6: warning: possible double charge: Tax charges UK, Spain more than once
+      line 6, rule tax: 100% of Tax by turnover
+      line 7, rule tax-old: 25% of Tax by turnover except France
+
+    1 of 2 costs accepted, 1 error, 2 warnings
+
+    """
+  expect_run("group.rules", rules, CommandResult { exit_code: 1, stdout: printed })
+}

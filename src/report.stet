@@ -3,8 +3,8 @@ import unicode
 import ./allocation { Landing }
 import ./fraction { Fraction }
 import ./markups { Markup }
-import ./plan { Plan, Rule, Target }
-import ./problems { Circle, Fault, Problem }
+import ./plan { Account, Plan, Rule, Target }
+import ./problems { Fault, Problem }
 import ./warnings { Warning }
 
 // `verdicts` has a paragraph for each cost, and `findings` has the errors and warnings.
@@ -168,31 +168,30 @@ fn explain(plan: Plan, problem: Problem) -> Text {
         + rule_list(plan, [rule])
     }
     :no_exit(circle) =>
-      "nothing that enters {member_names(plan, circle)} is ever charged to a company\n"
+      "nothing that enters {names_of(plan, circle.pools)} is ever charged to a company\n"
         + rule_list(plan, circle.rules)
     :runaway(circle, runaway) => {
       returned = "at least {runaway.returned.percent_text(:down)} of what enters {plan.name_of(runaway.pool)}"
-      "charges never settle in {member_names(plan, circle)}, as {returned} comes back to it\n"
+      "charges never settle in {names_of(plan, circle.pools)}, as {returned} comes back to it\n"
         + rule_list(plan, circle.rules)
     }
   }
 }
 
 fn warning_text(plan: Plan, warning: Warning) -> Text {
-  first = warning.first_rule()
-  pool = plan.name_of(first.from)
+  pool = plan.name_of(warning.first_rule().from)
   match warning {
     :stacked_markups(above, beneath) =>
       "markup on markup: {pool} adds a markup in\n{rule_list(plan, above)}"
         + "  to charges that were already marked up in\n{rule_list(plan, beneath)}"
-    :repeated_charge(to, rules) =>
-      "possible double charge: {pool} charges {plan.name_of(to)} more than once\n"
+    :repeated_charge(recipients, rules) =>
+      "possible double charge: {pool} charges {names_of(plan, recipients)} more than once\n"
         + rule_list(plan, rules)
   }
 }
 
-fn member_names(plan: Plan, circle: Circle) -> Text {
-  circle.pools.map(pool => plan.pools[pool].name).join(", ")
+fn names_of(plan: Plan, accounts: [Account]) -> Text {
+  accounts.map(account => plan.name_of(account)).join(", ")
 }
 
 fn rule_list(plan: Plan, rules: [Rule]) -> Text {

@@ -4,8 +4,8 @@ import ./plan { Account, Plan, Rule }
 pub type Warning =
   // The markups that a pool adds, and those that are already in what it receives.
   | stacked_markups(above: List<Rule>, beneath: List<Rule>)
-  // Rules that charge one pool to the same recipient.
-  | repeated_charge(to: Account, rules: List<Rule>)
+  // Rules that charge one pool to the same recipients, which are in the order of their accounts.
+  | repeated_charge(recipients: List<Account>, rules: List<Rule>)
 
 // The rule that the warning is reported at.
 pub fn Warning.first_rule(self) -> read Rule {
@@ -14,7 +14,7 @@ pub fn Warning.first_rule(self) -> read Rule {
   }
 }
 
-// Returns every warning, in the order of their lines.
+// Returns every warning, in the order of their lines. On one line, a markup warning comes last.
 pub fn find(plan: Plan) -> List<Warning> {
   incoming = rules_by_recipient(plan)
   var found = List<Warning>()
@@ -29,20 +29,33 @@ pub fn find(plan: Plan) -> List<Warning> {
   found.sorted_by(warning => warning.first_rule().line)
 }
 
+// Recipients with the same list of rules share a warning. The warnings go by their first
+// recipients.
 fn repeated_charges(rules: [Rule]) -> List<Warning> {
   var positions = Map<Account, List<Int>>()
   for at, rule in rules {
     for to in rule.charged() { positions.get_or_insert(to, []).push(at) }
   }
 
+  repeated = positions.keys().filter(to => positions[to].size > 1).sorted()
   var found = List<Warning>()
-  for to, repeats in positions {
-    if repeats.size > 1 {
-      found.push(:repeated_charge(to, repeats.map(at => rules[at])))
-    }
+  for shared, recipients in repeated.group_by(to => positions[to]) {
+    repeats = shared.map(at => rules[at])
+    if not are_by_different_keys(repeats) { found.push(:repeated_charge(recipients, repeats)) }
   }
 
   found
+}
+
+// Blending keys is normal, as in 60% by turnover and 40% by headcount.
+fn are_by_different_keys(rules: [Rule]) -> Bool {
+  var keys = Set<Text>()
+  for rule in rules {
+    :by_key(split) = rule.target else return false
+    if not keys.add(split.key) { return false }
+  }
+
+  true
 }
 
 // For each pool, the rules that charge something to it.

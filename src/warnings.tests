@@ -7,7 +7,7 @@ fn names_of(rules: [Rule]) -> Text { rules.map(rule => rule.name).join(" ") }
 fn Warning.written(self) -> Text {
   match self {
     :stacked_markups(above, beneath) => "{names_of(above)} on {names_of(beneath)}"
-    :repeated_charge(_, repeats) => "repeated {names_of(repeats)}"
+    :repeated_charge(recipients, repeats) => "repeated {names_of(repeats)} to {recipients}"
   }
 }
 
@@ -45,7 +45,29 @@ test "a markup with nobody to charge falls on nothing" {
 
 test "a recipient that's charged twice from one pool is pointed out" {
   expect warnings_in(["25% of A to X", "50% of A to Y", "25% of A to X", "0% of A to Y"])
-    == ["repeated r1 r3"]
+    == ["repeated r1 r3 to [4]"]
+}
+
+test "blending keys is no double charge, unless a key or a plain rule is repeated with them" {
+  keys = "key j: X 1, Y 1\nkey k: Y 1, X 2"
+  expect warnings_in(["60% of A by j", "40% of A by k", "0% of A by k", "0% of A to X"], keys) == []
+  expect warnings_in(["60% of A by j", "30% of A by k", "10% of A to Y"], keys)
+    == ["repeated r1 r2 r3 to [5]"]
+  expect warnings_in(["60% of A by j", "30% of A by k", "10% of A by j except Y"], keys)
+    == ["repeated r1 r2 r3 to [4]"]
+  expect warnings_in(["60% of A by j except X", "40% of A by j except Y"], keys) == []
+}
+
+test "warnings on one line go by their first recipient, with a markup warning last" {
+  rules = [
+    "50% of A by k plus 5%",
+    "10% of A to X",
+    "40% of A by k except X, C",
+    "0.1% of A to C",
+    "100% of C to A",
+  ]
+  expect warnings_in(rules, "key k: Y 1, X 1, C 1, B 1")
+    == ["repeated r1 r3 to [1, 5]", "repeated r1 r4 to [2]", "repeated r1 r2 to [4]", "r1 on r1"]
 }
 
 test "a rule is named exactly when its markup can fall on another" (seed: u64) {
@@ -100,7 +122,7 @@ fn expected_warnings(group: Model) -> List<Text> {
 
     for to in 0..group.pool_count() + group.company_count {
       repeats = charge_names(group, charge => charge.from == pool and charge.to == to)
-      if repeats.size > 1 { expected.push("repeated {repeats.join(" ")}") }
+      if repeats.size > 1 { expected.push("repeated {repeats.join(" ")} to [{to}]") }
     }
   }
 
