@@ -60,10 +60,13 @@ fn expect_to_match(group: Model) {
   }
 }
 
-test "verdicts and figures match the model's" (seed: u64) { expect_to_match(Model(seed)) }
+test "verdicts and figures match the model's" (seed: u64) {
+  expect_to_match(Model(seed, has_keys: each(false, true)))
+}
 
 test "they match on thousands of plans, in which both verdicts are common" {
   plans = many_plans()
   for group in plans { expect_to_match(group) }
   expect plans.size / 5 < plans.count(group => group.accepts(0)) < plans.size * 4 / 5
+  expect plans.count(group => not group.keys.is_empty() and group.accepts(0)) > 300
 }

@@ -138,7 +138,7 @@ fn expect_command_to_match(group: Model) {
 
 test "the printed figures, the counts and the exit code are the model's" (seed: u64)
     with scenarios {
-  with_tool(() => expect_command_to_match(Model(seed)))
+  with_tool(() => expect_command_to_match(Model(seed, has_keys: each(false, true))))
 }
 
 test "they are for plans of every size, with every cost accepted, some or none" with scenarios {

@@ -16,7 +16,7 @@ test "10% on top of 10% is 20% on the cost, and 1% on the markup" {
 }
 
 test "the markup on cost matches the model's" (seed: u64) {
-  group = Model(seed)
+  group = Model(seed, has_keys: each(false, true))
   for pool, markup in markups_of(parser.parse(group.source())) {
     expect (markup is not none) == group.accepts(pool)
     found = markup else continue

@@ -4,11 +4,25 @@ import random
 
 // Any more, and a determinant could overflow.
 const max_pools = 6
+const max_pools_with_keys = 4
 const max_companies = 4
 
-// A charge's share is `weight` out of its pool's whole.
-pub data Charge { from: Int, to: Int, weight: Int, markup_percent: Int }
-pub data Model { charges: List<Charge>, wholes: List<Int>, company_count: Int }
+// A rule's or a charge's share is `weight` out of its pool's whole.
+pub data ModelRule { from: Int, target: ModelTarget, weight: Int, markup_percent: Int }
+pub type ModelTarget = to(Int) | by_key(key: Int, excepted: List<Int>)
+pub data Charge { rule: Int, from: Int, to: Int, weight: Int, markup_percent: Int }
+
+// A member is an account and a number of units, each of which is written as `hundredths` / 100.
+pub data ModelKey { members: List<(Int, Int)>, hundredths: Int }
+
+// `charges` has the rules written out one by one.
+pub data Model {
+  rules: List<ModelRule>,
+  keys: List<ModelKey>,
+  charges: List<Charge>,
+  wholes: List<Int>,
+  company_count: Int,
+}
 
 // The pools are accounts from 0, and the companies follow them.
 pub fn Model.pool_count(self) -> Int { @wholes.size }
@@ -18,42 +32,61 @@ pub fn Model.companies(self) -> List<Int> {
 }
 
 // A plan of any size, from one pool and no companies up.
-pub fn Model.new(seed: u64) -> Model {
+pub fn Model.new(seed: u64, has_keys: Bool) -> Model {
   var rng = random.new(seed)
-  pool_count = 1 + rng.below(max_pools)
-  Model.of_size(seed +% 1, pool_count, rng.below(max_companies + 1))
+  pool_count = 1 + rng.below(if has_keys { max_pools_with_keys } else { max_pools })
+  Model.of_size(seed +% 1, pool_count, rng.below(max_companies + 1), has_keys)
 }
 
-// 2,000 plans of a size at which every kind of fault is common, and 100 of each size.
+// 2,000 plans of a size at which every kind of fault is common, 100 of each size, and 1,500 with
+// keys.
 pub fn many_plans() -> List<Model> {
-  var plans = List.filled_by(2000, seed => Model.of_size(u64(seed), 5, 2))
+  var plans = List.filled_by(2000, seed => Model.of_size(u64(seed), 5, 2, false))
   for pool_count in 1..=max_pools {
     for company_count in 0..=max_companies {
       for _ in 0..100 {
-        plans.push(Model.of_size(u64(plans.size), pool_count, company_count))
+        plans.push(Model.of_size(u64(plans.size), pool_count, company_count, false))
       }
     }
   }
 
-  plans
+  plans + List.filled_by(1500, seed => Model(u64(seed), true))
 }
 
 // Most pools balance. The markups are large and round, so that some circles return exactly 100%.
-fn Model.of_size(seed: u64, pool_count: Int, company_count: Int) -> Model {
-  var rng = random.new(seed), charges = List<Charge>(), wholes = List<Int>()
+fn Model.of_size(seed: u64, pool_count: Int, company_count: Int, has_keys: Bool) -> Model {
+  var rng = random.new(seed), rules = List<ModelRule>(), wholes = List<Int>()
+  keys =
+    List.filled_by(if has_keys { 2 } else { 0 }, _ => any_key(edit rng, pool_count + company_count))
   for from in 0..pool_count {
     var total = 0
     for _ in 0..=rng.below(4) {
       weight = [0, 1, 1, 1, 1, 2, 3, 4][rng.below(8)]
       markup_percent = [0, 0, 0, 0, 5, 25, 100, 200][rng.below(8)]
-      charges.push(Charge {
+      var rule = ModelRule {
         from,
-        to: rng.below(pool_count + company_count),
+        target: :to(rng.below(pool_count + company_count)),
         weight,
         markup_percent,
-      })
+      }
 
-      total += weight
+      if has_keys and rng.below(4) > 0 {
+        key = rng.below(keys.size)
+        var excepted = keys[key].members.map(member => member.0)
+        rng.shuffle(edit excepted)
+        excepted.truncate([0, 0, 1, 2][rng.below(4)])
+        rule.target = :by_key(key, excepted)
+
+        // A multiple of the recipients' units keeps each part's weight a small whole number.
+        units = recipients(keys, rule).sum(member => member.1)
+        rule.weight = min(weight, 2) * max(units, 1)
+
+        // Sometimes the other rules total 100% without one that has nobody to charge.
+        if units == 0 and rng.below(3) == 0 { total -= rule.weight }
+      }
+
+      total += rule.weight
+      rules.push(rule)
     }
 
     skew = match rng.below(25) {
@@ -65,19 +98,91 @@ fn Model.of_size(seed: u64, pool_count: Int, company_count: Int) -> Model {
     wholes.push(max(total + skew, 1))
   }
 
-  Model { charges, wholes, company_count }
+  Model { rules, keys, charges: written_out(keys, rules), wholes, company_count }
+}
+
+fn any_key(edit rng: random.Rng, account_count: Int) -> ModelKey {
+  var accounts = List.filled_by(account_count, account => account)
+  rng.shuffle(edit accounts)
+  accounts.truncate(2 + rng.below(4))
+  ModelKey {
+    members: accounts.map(account => (account, [0, 1, 1, 1, 2, 3][rng.below(6)])),
+    hundredths: [100, 25, 7, 150_050][rng.below(4)],
+  }
+}
+
+// Each of a rule's recipients, and its units.
+pub fn recipients(keys: [ModelKey], rule: ModelRule) -> List<(Int, Int)> {
+  match rule.target {
+    :to(account) => [(account, 1)]
+    :by_key(key, excepted) => keys[key].members.filter(
+      ((account, units)) => account != rule.from and not excepted.has(account) and units != 0
+    )
+  }
+}
+
+fn written_out(keys: [ModelKey], rules: [ModelRule]) -> List<Charge> {
+  var charges = List<Charge>()
+  for number, rule in rules {
+    members = recipients(keys, rule)
+    for (to, units) in members {
+      weight = rule.weight * units / members.sum(member => member.1)
+      charges.push(Charge {
+        rule: number,
+        from: rule.from,
+        to,
+        weight,
+        markup_percent: rule.markup_percent,
+      })
+    }
+  }
+
+  charges
+}
+
+// The rules that make any such charge above 0%, in order, and once each.
+pub fn Model.rules_where(self, is_wanted: fn(Charge) -> Bool) -> List<Int> {
+  Set.of(
+    @charges.filter(charge => charge.weight > 0 and is_wanted(charge)).map(charge => charge.rule)
+  ).keys()
+}
+
+// The pool's rules above 0% that have nobody to charge.
+pub fn Model.stranded(self, pool: Int) -> List<Int> {
+  List.filled_by(@rules.size, number => number).filter(number => {
+    rule = @rules[number]
+    rule.from == pool and rule.weight > 0 and recipients(@keys, rule).is_empty()
+  })
+}
+
+pub fn ModelKey.weight_text(self, units: Int) -> Text {
+  "{units * @hundredths / 100}.{(units * @hundredths % 100).zero_pad(2)}"
+}
+
+pub fn Model.target_text(self, rule: ModelRule) -> Text {
+  match rule.target {
+    :to(account) => "to {@name_of(account)}"
+    :by_key(key, []) => "by K{key}"
+    :by_key(key, excepted) =>
+      "by K{key} except {excepted.map(account => @name_of(account)).join(", ")}"
+  }
 }
 
 pub fn Model.name_of(self, account: Int) -> Text {
   if account < @pool_count() { "P{account}" } else { "C{account - @pool_count()}" }
 }
 
-// Each rule is named after its charge's position, and is on the next line after that.
+// Each rule is named after its position, and is on the next line after that.
 pub fn Model.source(self) -> Text {
   var text = ""
-  for number, charge in @charges {
-    text.add("rule {number}: {charge.weight}/{@wholes[charge.from]} of {@name_of(charge.from)}")
-    text.add(" to {@name_of(charge.to)} plus {charge.markup_percent}%\n")
+  for number, rule in @rules {
+    text.add("rule {number}: {rule.weight}/{@wholes[rule.from]} of {@name_of(rule.from)}")
+    text.add(" {@target_text(rule)} plus {rule.markup_percent}%\n")
+  }
+
+  for number, key in @keys {
+    members = key.members.map(((account, units)) => "{@name_of(account)} {key.weight_text(units)}")
+    for line in members.chunks(3) { text.add("key K{number}: {line.join(", ")}\n") }
   }
 
   for pool in 0..@pool_count() { text.add("pool {@name_of(pool)}\n") }
@@ -108,12 +213,13 @@ pub fn Model.circle_of(self, pool: Int) -> List<Int> {
 
 // Below 0 for a leak, and above it for a double charge.
 pub fn Model.excess(self, pool: Int) -> Int {
-  @charges.filter(charge => charge.from == pool).sum(charge => charge.weight) - @wholes[pool]
+  @rules.filter(rule => rule.from == pool).sum(rule => rule.weight) - @wholes[pool]
 }
 
 pub fn Model.accepts(self, pool: Int) -> Bool {
   pools = @pools_reached_from(pool)
   pools.all(other => @excess(other) == 0 and @reached_from(other).any(to => to >= @pool_count()))
+    and pools.all(other => @stranded(other).is_empty())
     and @settles(pools)
 }
 

@@ -294,7 +294,7 @@ test "a file with nothing to check doesn't pass" {
 }
 
 test "every rule is read as written, in any order and layout" (seed: u64) {
-  group = Model(seed)
+  group = Model(seed, has_keys: each(false, true))
   var rng = random.new(seed), lines = group.source().lines()
   rng.shuffle(edit lines)
 
@@ -307,15 +307,23 @@ test "every rule is read as written, in any order and layout" (seed: u64) {
 
   read = parse(text)
   expect read.pools.size == group.pool_count() and read.companies.size == group.company_count
-  expect read.pools.sum(pool => pool.rules.size) == group.charges.size
-  for number, charge in group.charges {
-    pool = read.pools.first_where(pool => pool.name == group.name_of(charge.from))
+  expect read.pools.sum(pool => pool.rules.size) == group.rules.size
+  for number, written in group.rules {
+    pool = read.pools.first_where(pool => pool.name == group.name_of(written.from))
       else panic("the pool is read")
     rule = pool.rules.first_where(rule => rule.name == "{number}") else panic("the rule is read")
-    :to(to) = rule.target else panic("the rule has one recipient")
-    expect read.name_of(rule.from) == pool.name and read.name_of(to) == group.name_of(charge.to)
-    expect rule.share == Fraction.of(u64(charge.weight), u64(group.wholes[charge.from]))
-    expect rule.markup == Fraction.of(u64(charge.markup_percent), 100)
+    whole = u64(group.wholes[written.from])
+    expect read.name_of(rule.from) == pool.name
+    expect rule.share == Fraction.of(u64(written.weight), whole)
+    expect rule.markup == Fraction.of(u64(written.markup_percent), 100)
     expect text.lines()[rule.line - 1].replace("\u{a0}", " ").words().get(1) == "{number}:"
+
+    charges = group.charges.filter(charge => charge.rule == number)
+    expect rule.charges.size == charges.size
+    for charge in charges {
+      found = rule.charges.first_where(found => read.name_of(found.to) == group.name_of(charge.to))
+        else panic("the recipient is charged")
+      expect found.share == Fraction.of(u64(charge.weight), whole) and found.markup == rule.markup
+    }
   }
 }

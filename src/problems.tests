@@ -88,14 +88,12 @@ fn expected_problems(group: Model) -> List<Text> {
     if group.excess(pool) < 0 { expected.push("leak {pool} {total.exact_text()}") }
     if group.excess(pool) > 0 { expected.push("double {pool} {total.exact_text()}") }
 
-    members = group.circle_of(pool)
-    var names = List<Text>()
-    for number, charge in group.charges {
-      if charge.weight > 0 and members.has(charge.from) and members.has(charge.to) {
-        names.push("{number}")
-      }
-    }
+    for number in group.stranded(pool) { expected.push("nobody {number}") }
 
+    members = group.circle_of(pool)
+    names = group
+      .rules_where(charge => members.has(charge.from) and members.has(charge.to))
+      .map(number => "{number}")
     if names.is_empty() or members.min() != pool { continue }
     if group.reached_from(pool).size == members.size {
       expected.push("no exit {names.join(" ")}")
@@ -109,7 +107,7 @@ fn expected_problems(group: Model) -> List<Text> {
 
 // The pools that a problem is reported for.
 fn at_fault(group: Model, problem: Problem) -> List<Int> {
-  if problem.fault is :leak(_) | :double_charge(_) { return [problem.pool] }
+  if problem.fault is :leak(_) | :double_charge(_) | :nobody_to_charge(_) { return [problem.pool] }
   group.circle_of(problem.pool)
 }
 
@@ -120,7 +118,7 @@ test "the problems are the model's, and a cost is blamed on its own, or else the
     found = problems_of(plan)
     expect found.map(problem => problem.written()).sorted() == expected_problems(group).sorted()
     expect found.map(problem => problem.line).is_sorted()
-    for problem in found { _ = kinds.add(problem.written()[..2]) }
+    for problem in found { _ = kinds.add(problem.written()[..3]) }
     for pool, cause in causes(plan, found) {
       expect (cause is none) == group.accepts(pool)
       own = found.find_where(problem => at_fault(group, problem).has(pool))
@@ -129,5 +127,5 @@ test "the problems are the model's, and a cost is blamed on its own, or else the
     }
   }
 
-  expect kinds.size == 4
+  expect kinds.size == 5
 }

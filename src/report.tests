@@ -51,18 +51,16 @@ fn written_rate(above: Int, below: Int) -> Text {
   "{digits.without_trailing_zeros()}%"
 }
 
-// How the rules should be listed, going by the charges that the model wrote on their lines.
-fn listing(group: Model, rules: [Rule]) -> Text {
-  var text = ""
-  for rule in rules {
-    charge = group.charges[rule.line - 1]
-    share = written_rate(charge.weight, group.wholes[charge.from])
-    markup = if charge.markup_percent == 0 { "" } else { " plus {charge.markup_percent}%" }
-    text.add("  line {rule.line}, rule {rule.line - 1}: {share} of {group.name_of(charge.from)}")
-    text.add(" to {group.name_of(charge.to)}{markup}\n")
-  }
+fn expected_rule(group: Model, number: Int) -> Text {
+  rule = group.rules[number]
+  share = written_rate(rule.weight, group.wholes[rule.from])
+  markup = if rule.markup_percent == 0 { "" } else { " plus {rule.markup_percent}%" }
+  "rule {number}: {share} of {group.name_of(rule.from)} {group.target_text(rule)}{markup}"
+}
 
-  text
+// How the rules should be listed, going by what the model wrote on their lines.
+fn listing(group: Model, rules: [Rule]) -> Text {
+  rules.map(rule => "  line {rule.line}, {expected_rule(group, rule.line - 1)}\n").join("")
 }
 
 fn expected_error(group: Model, plan: Plan, problem: Problem) -> Text {
@@ -74,7 +72,13 @@ fn expected_error(group: Model, plan: Plan, problem: Problem) -> Text {
   match problem.fault {
     :leak(_) => "leak: {total} of its costs, so {gap} lands nowhere\n{own_rules}"
     :double_charge(_) => "double charge: {total} of its costs, which is {gap} too much\n{own_rules}"
-    :nobody_to_charge(_) => panic("the model has no keys")
+    :nobody_to_charge(_) => {
+      written = group.rules[problem.line - 1]
+      :by_key(key, _) = written.target else panic("the rule is by key")
+      "leak: K{key} leaves {group.name_of(written.from)} nobody to charge, so "
+        + "{written_rate(written.weight, whole)} lands nowhere\n"
+        + "  line {problem.line}, {expected_rule(group, problem.line - 1)}\n"
+    }
     :no_exit(circle) =>
       "circle with no exit: nothing that enters {members} is ever charged to a company\n"
         + listing(group, circle.rules)
@@ -85,14 +89,15 @@ fn expected_error(group: Model, plan: Plan, problem: Problem) -> Text {
 }
 
 fn expected_warning(group: Model, warning: Warning) -> Text {
-  first = group.charges[warning.first_rule().line - 1]
-  (from, to) = (group.name_of(first.from), group.name_of(first.to))
+  from = group.name_of(group.rules[warning.first_rule().line - 1].from)
   match warning {
     :stacked_markups(above, beneath) =>
       "markup on markup: {from} adds a markup in\n{listing(group, above)}"
         + "  to charges that were already marked up in\n{listing(group, beneath)}"
-    :repeated_charge(_, rules) =>
+    :repeated_charge(recipients, rules) => {
+      to = recipients.map(account => group.name_of(account)).join(", ")
       "possible double charge: {from} charges {to} more than once\n{listing(group, rules)}"
+    }
   }
 }
 

@@ -71,21 +71,22 @@ test "warnings on one line go by their first recipient, with a markup warning la
 }
 
 test "a rule is named exactly when its markup can fall on another" (seed: u64) {
-  group = Model(seed)
+  group = Model(seed, has_keys: each(false, true))
   marked_up = group.charges.filter(charge => charge.weight > 0 and charge.markup_percent > 0)
   var named = Set<Text>()
   for warning in find(parser.parse(group.source())) {
     :stacked_markups(above, beneath) = warning else continue
     for rule in above { expect named.add(rule.name) }
     for rule in beneath {
-      charge = group.charges[rule.line - 1]
-      expect marked_up.has(charge) and group.reached_from(charge.to).has(above[0].from)
+      expect marked_up.any(
+        charge => charge.rule == rule.line - 1 and group.reached_from(charge.to).has(above[0].from)
+      )
     }
   }
 
-  for number, charge in group.charges {
-    is_stacked = marked_up.has(charge)
-      and marked_up.any(earlier => group.reached_from(earlier.to).has(charge.from))
+  for number, rule in group.rules {
+    is_stacked = marked_up.any(charge => charge.rule == number)
+      and marked_up.any(earlier => group.reached_from(earlier.to).has(rule.from))
     expect named.has("{number}") == is_stacked
   }
 }
@@ -98,40 +99,58 @@ fn reaches_at_cost(group: Model, start: Int, pool: Int) -> Bool {
   }.reached_from(start).has(pool)
 }
 
-fn charge_names(group: Model, is_named: fn(model.Charge) -> Bool) -> List<Text> {
-  var names = List<Text>()
-  for number, charge in group.charges {
-    if charge.weight > 0 and is_named(charge) { names.push("{number}") }
-  }
+fn rule_names(numbers: [Int]) -> Text { numbers.map(number => "{number}").join(" ") }
 
-  names
+// Whether each of the rules is by a key that none of the others uses.
+fn is_blend(group: Model, numbers: [Int]) -> Bool {
+  numbers.all(number => {
+    :by_key(key, _) = group.rules[number].target else return false
+    numbers.count(other => group.rules[other].target is :by_key(used, _) and used == key) == 1
+  })
 }
 
-// Written as `Warning.written` writes them, in no particular order.
+// Written as `Warning.written` writes them, in the order that they're reported in.
 fn expected_warnings(group: Model) -> List<Text> {
+  accounts = List.filled_by(group.pool_count() + group.company_count, account => account)
   var expected = List<Text>()
-  for pool in 0..group.pool_count() {
-    above = charge_names(group, charge => charge.markup_percent > 0 and charge.from == pool)
-    beneath = charge_names(
-      group,
-      charge => charge.markup_percent > 0 and reaches_at_cost(group, charge.to, pool),
-    )
-    if above.size > 0 and beneath.size > 0 {
-      expected.push("{above.join(" ")} on {beneath.join(" ")}")
+  for number, rule in group.rules {
+    pool = rule.from
+    lists = accounts.map(to => group.rules_where(charge => charge.from == pool and charge.to == to))
+    for to, repeats in lists {
+      if repeats.size < 2 or repeats[0] != number or is_blend(group, repeats) { continue }
+      recipients = accounts.filter(other => lists[other] == repeats)
+      if recipients[0] == to {
+        expected.push("repeated {rule_names(repeats)} to {recipients}")
+      }
     }
 
-    for to in 0..group.pool_count() + group.company_count {
-      repeats = charge_names(group, charge => charge.from == pool and charge.to == to)
-      if repeats.size > 1 { expected.push("repeated {repeats.join(" ")} to [{to}]") }
+    above = group.rules_where(charge => charge.markup_percent > 0 and charge.from == pool)
+    if above.first() != number { continue }
+    beneath = group.rules_where(
+      charge => charge.markup_percent > 0 and reaches_at_cost(group, charge.to, pool)
+    )
+    if beneath.size > 0 {
+      expected.push("{rule_names(above)} on {rule_names(beneath)}")
     }
   }
 
   expected
 }
 
-test "the warnings are the model's, with no rule left out of one" {
+test "the warnings are the model's, in its order, with no rule left out of one" {
   for group in many_plans() {
     found = find(parser.parse(group.source())).map(warning => warning.written())
-    expect found.sorted() == expected_warnings(group).sorted()
+    expect found == expected_warnings(group)
   }
+}
+
+test "those plans often blend keys, and often have recipients that share a warning" {
+  var blends = 0, shared = 0
+  for group in many_plans() {
+    repeats = group.rules_where(charge => charge.from == 0 and charge.to == group.pool_count())
+    if repeats.size > 1 and is_blend(group, repeats) { blends += 1 }
+    if expected_warnings(group).any(text => text.has(',')) { shared += 1 }
+  }
+
+  expect blends > 20 and shared > 200
 }
