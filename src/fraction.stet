@@ -89,6 +89,7 @@ pub fn Fraction.exact_text(self) -> Text {
   if @denominator == Nat.from_u64(1) { "{@numerator}" } else { "{@numerator}/{@denominator}" }
 }
 
+const percent_shift = 2
 const percent_places = 4
 
 // The nearest figure, with a half rounded up, or for a lower bound, the one below.
@@ -96,21 +97,27 @@ pub type Rounding = nearest | down
 
 // A percentage with four decimal places, after a ~ if it had to be rounded.
 pub fn Fraction.percent_text(self, rounding: Rounding = :nearest) -> Text {
-  (digits, is_exact) = @rounded_percent(percent_places, rounding)
+  (digits, is_exact) = @rounded_digits(percent_shift, percent_places, rounding)
   if is_exact { "{digits}%" } else { "~{digits}%" }
 }
 
 // The exact value in a form that `parse` reads: a percentage if its decimals end, or else a
 // fraction. Messages use this, since rounding could make a leaking pool's total look like 100%.
 pub fn Fraction.rate_text(self) -> Text {
-  // If the decimals end at all, they end within as many places as the denominator has bits.
-  (digits, is_exact) = @rounded_percent(@denominator.bit_length(), :down)
-  if is_exact { "{digits.without_trailing_zeros()}%" } else { @exact_text() }
+  if @decimal_text(percent_shift) is some(digits) { "{digits}%" } else { @exact_text() }
 }
 
-// The digits of the percentage, and whether they're exact.
-fn Fraction.rounded_percent(self, places: Size, rounding: Rounding) -> (Text, Bool) {
-  (rounded, is_exact) = @rounded_times(power_of_ten(places + 2), rounding)
+// The exact value with no needless zeros, as in 22.5 or 60, after moving the point `shift` places
+// to the right. It's none if the decimals never end.
+pub fn Fraction.decimal_text(self, shift: Size = 0) -> Text? {
+  // If the decimals end at all, they end within as many places as the denominator has bits.
+  (digits, is_exact) = @rounded_digits(shift, @denominator.bit_length(), :down)
+  if is_exact { digits.without_trailing_zeros() } else { none }
+}
+
+// The digits with the point moved `shift` places to the right, and whether they're exact.
+fn Fraction.rounded_digits(self, shift: Size, places: Size, rounding: Rounding) -> (Text, Bool) {
+  (rounded, is_exact) = @rounded_times(power_of_ten(places + shift), rounding)
   digits = rounded.decimal().pad_start(places + 1, '0')
   point = digits.size - places
   ("{digits[..point]}.{digits[point..]}", is_exact)

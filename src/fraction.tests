@@ -44,6 +44,14 @@ test "a rate is never rounded" {
   expect Fraction.of(999_999_999, 1_000_000_000).rate_text() == "99.9999999%"
 }
 
+test "a weight is shown exactly, with no needless zeros" {
+  long = "100000000000000000000000.000000000000000000000001"
+  (written, shown) =
+    each(("012.50", "12.5"), ("1500.00", "1500"), ("00.050", "0.05"), (long[..], long[..]))
+  expect Fraction.parse_decimal(written)?.decimal_text() == shown
+  expect Fraction.of(1, 3).decimal_text() is none
+}
+
 test "a rate reads back as the same value" (numerator: u64, below: u32) {
   rate = Fraction.of(numerator, u64(below) + 1)
   expect Fraction.parse(rate.rate_text()) == rate

@@ -1,4 +1,4 @@
-// recharge FILE
+// recharge [--splits] FILE
 import cli
 import io
 import printf
@@ -20,7 +20,10 @@ const lost_output_code: u8 = 3
 //
 // Exits with 0 if every cost is accepted, 1 if any is rejected, 2 if FILE can't be read, and 3 if
 // the report can't be written.
-data Options { file: cli.FileOrDash }
+data Options {
+  file: cli.FileOrDash,
+  splits: Bool,  // first show how each rule by key is split among its recipients
+}
 
 Options is cli.Cli { file as "FILE" }
 
@@ -41,10 +44,21 @@ fn check_file(options: Options) -> u8 {
     last parser.parse(_) returned read and identical(read, checked)
   }
 
+  claim before report.splits(shown) {
+    last parser.parse(_) returned read and identical(read, shown)
+  }
+
   // It only exits with 0 or 1 after printing the whole report, and with 0 only if that accepts all.
   claim if result <= 1 {
     any report.check(_, _) returned checked {
-      (result == 0) == checked.is_accepted and io.printed() == checked.text().bytes
+      (result == 0) == checked.is_accepted
+        and if options.splits {
+          any report.splits(_) returned working {
+            io.printed() == working.bytes + checked.text().bytes
+          }
+        } else {
+          io.printed() == checked.text().bytes
+        }
     }
   }
 
@@ -70,7 +84,7 @@ fn check_file(options: Options) -> u8 {
   }
 
   outcome = report.check(plan, file)
-  text = outcome.text()
+  text = if options.splits { report.splits(plan) + outcome.text() } else { outcome.text() }
   io.with_stdout(add => add(text)) catch e {
     return io.report(lost_output_code, "recharge: the report is incomplete: {e}")
   }

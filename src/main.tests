@@ -107,8 +107,38 @@ fn markup_on_markups(group: Model, pool: Int) -> Fraction {
   billed.checked_sub(Fraction.of(u64(below + above), u64(below))) else panic("more is billed")
 }
 
+// What --splits shows, with single spaces between its words.
+fn expected_splits(group: Model) -> List<Text> {
+  var lines = List<Text>()
+  for number, rule in group.rules {
+    :by_key(key, _) = rule.target else continue
+    lines.push(group.rule_text(number))
+    var rows = model.recipients(group.keys, rule).map(((to, units)) => (group.name_of(to), units))
+    total = rows.sum(row => row.1)
+    if total > 0 {
+      lines.push("charged to weight share exact share")
+      rows.push(("(total)", total))
+    }
+
+    for (label, units) in rows {
+      weight = group.keys[key].weight_text(units).without_trailing_zeros()
+      share = (rule.weight * units, group.wholes[rule.from] * total)
+      lines.push("{label} {weight} {percent(share)} {exact(share)}")
+    }
+
+    lines.push("")
+  }
+
+  lines
+}
+
 fn expect_command_to_match(group: Model) {
   ran = run_command("-", input: group.source())
+  shown = run_command("--splits -", input: group.source())
+  working = shown.stdout.strip_suffix(ran.stdout) else panic("the usual report comes last")
+  expect working.lines().map(line => line.words().list().join(" ")) == expected_splits(group)
+  expect shown.exit_code == ran.exit_code and shown.stderr == ""
+
   paragraphs = ran.stdout.split_text("\n\n")
   var accepted = 0
   for pool in 0..group.pool_count() {
@@ -290,4 +320,99 @@ test "recipients that are charged twice by the same rules share a warning" with 
 
     """
   expect_run("group.rules", rules, CommandResult { exit_code: 1, stdout: printed })
+}
+
+test "--splits shows each rule by key before the report" with scenarios {
+  rules = """
+    company UK, France, Spain, Dormant
+    pool Marketing, Rent
+    rule mk-sales: 60% of Marketing by turnover except Spain plus 5%
+    rule mk-staff: 40% of Marketing by headcount plus 5%
+    rule rent: 100% of Rent to UK
+    key turnover: France 1500000, UK 3000000, Spain 900000, Dormant 0
+    key headcount: UK 12.50, Marketing 4, France 7.5, Spain 10
+    """
+  printed = """
+    rule mk-sales: 60% of Marketing by turnover except Spain plus 5%
+      charged to   weight     share  exact share
+      France      1500000  20.0000%  1/5
+      UK          3000000  40.0000%  2/5
+      (total)     4500000  60.0000%  3/5
+
+    rule mk-staff: 40% of Marketing by headcount plus 5%
+      charged to  weight      share  exact share
+      UK            12.5  ~16.6667%  1/6
+      France         7.5   10.0000%  1/10
+      Spain           10  ~13.3333%  2/15
+      (total)         30   40.0000%  2/5
+
+    Marketing: accepted
+      lands at      share  with markups  exact share
+      UK        ~56.6667%      59.5000%  17/30
+      France     30.0000%      31.5000%  3/10
+      Spain     ~13.3333%      14.0000%  2/15
+      (total)   100.0000%     105.0000%  1
+
+    Rent: accepted
+      lands at      share  with markups  exact share
+      UK        100.0000%     100.0000%  1
+      (total)   100.0000%     100.0000%  1
+
+    2 of 2 costs accepted, 0 errors, 0 warnings
+
+    """
+  expect_run("--splits group.rules", rules, CommandResult { stdout: printed })
+}
+
+test "a rule with nobody to charge has no table, and is a leak" with scenarios {
+  rules = """
+    company UK, France
+    pool Rent, Fleet, Office, Audit
+    key cars: Fleet 3, UK 0, France 2
+    rule fleet-uk: 100% of Fleet to UK
+    rule fleet: 20% of Fleet by cars except France
+    rule rent: 100% of Rent by cars except France
+    rule office: 100% of Office by cars except Fleet, France
+    rule audit: 100% of Audit by cars except Fleet
+    """
+  printed = """
+    rule fleet: 20% of Fleet by cars except France
+
+    rule rent: 100% of Rent by cars except France
+      charged to  weight      share  exact share
+      Fleet            3  100.0000%  1
+      (total)          3  100.0000%  1
+
+    rule office: 100% of Office by cars except Fleet, France
+
+    rule audit: 100% of Audit by cars except Fleet
+      charged to  weight      share  exact share
+      France           2  100.0000%  1
+      (total)          2  100.0000%  1
+
+    Rent: rejected, because of the double charge at line 4
+
+    Fleet: rejected, because of the double charge at line 4
+
+    Office: rejected, because of the leak at line 7
+
+    Audit: accepted
+      lands at      share  with markups  exact share
+      France    100.0000%     100.0000%  1
+      (total)   100.0000%     100.0000%  1
+
+    group.rules:4: error: double charge: Fleet charges out 120% of its costs, which is 20% too much
+      line 4, rule fleet-uk: 100% of Fleet to UK
+      line 5, rule fleet: 20% of Fleet by cars except France
+
+    group.rules:5: error: leak: cars leaves Fleet nobody to charge, so 20% lands nowhere
+      line 5, rule fleet: 20% of Fleet by cars except France
+
+    group.rules:7: error: leak: cars leaves Office nobody to charge, so 100% lands nowhere
+      line 7, rule office: 100% of Office by cars except Fleet, France
+
+    1 of 4 costs accepted, 3 errors, 0 warnings
+
+    """
+  expect_run("--splits group.rules", rules, CommandResult { exit_code: 1, stdout: printed })
 }

@@ -159,7 +159,7 @@ pub fn ModelKey.weight_text(self, units: Int) -> Text {
   "{units * @hundredths / 100}.{(units * @hundredths % 100).zero_pad(2)}"
 }
 
-pub fn Model.target_text(self, rule: ModelRule) -> Text {
+fn Model.target_text(self, rule: ModelRule) -> Text {
   match rule.target {
     :to(account) => "to {@name_of(account)}"
     :by_key(key, []) => "by K{key}"
@@ -188,6 +188,23 @@ pub fn Model.source(self) -> Text {
   for pool in 0..@pool_count() { text.add("pool {@name_of(pool)}\n") }
   for company in @companies() { text.add("company {@name_of(company)}\n") }
   text
+}
+
+// A percentage if its decimals end, which the model's do within four places, or else a fraction.
+pub fn written_rate(above: Int, below: Int) -> Text {
+  common = above.gcd(below)
+  if above * 1_000_000 % below != 0 { return "{above / common}/{below / common}" }
+  millionths = above * 1_000_000 / below
+  digits = "{millionths / 10_000}.{(millionths % 10_000).zero_pad(4)}"
+  "{digits.without_trailing_zeros()}%"
+}
+
+// How a message shows the rule.
+pub fn Model.rule_text(self, number: Int) -> Text {
+  rule = @rules[number]
+  share = written_rate(rule.weight, @wholes[rule.from])
+  markup = if rule.markup_percent == 0 { "" } else { " plus {rule.markup_percent}%" }
+  "rule {number}: {share} of {@name_of(rule.from)} {@target_text(rule)}{markup}"
 }
 
 // The accounts that money in `start` can get to, including that one.

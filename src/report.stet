@@ -3,7 +3,7 @@ import unicode
 import ./allocation { Landing }
 import ./fraction { Fraction }
 import ./markups { Markup }
-import ./plan { Account, Plan, Rule, Target }
+import ./plan { Account, Plan, Rule, Split, Target }
 import ./problems { Fault, Problem }
 import ./warnings { Warning }
 
@@ -137,6 +137,33 @@ fn Row.cells(self) -> List<Text> {
 fn markup_line(markup: Markup) -> Text {
   if markup.on_markups.is_zero() { return "" }
   "  markups add {markup.on_cost.percent_text()} on the cost, and {markup.on_markups.percent_text()} on other markups\n"
+}
+
+// Shows how each rule by key is split, in the file's order.
+pub fn splits(plan: Plan) -> Text {
+  var text = ""
+  for rule in plan.pools.flat_map(pool => pool.rules).sorted_by(rule => rule.line) {
+    :by_key(split) = rule.target else continue
+    text.add("{rule_text(plan, rule)}\n{split_table(plan, rule, split)}\n")
+  }
+
+  text
+}
+
+fn split_table(plan: Plan, rule: Rule, split: Split) -> Text {
+  if split.recipients.is_empty() { return "" }
+  var cells: List<List<Text>> = [["  charged to", "weight", "share", "exact share"]]
+  for at, charge in rule.charges {
+    cells.push(split_cells(plan.name_of(charge.to), split.recipients[at].weight, charge.share))
+  }
+
+  cells.push(split_cells("(total)", split.total_weight(), rule.share))
+  unicode.format_table(cells, [:left, :right, :right, :left])
+}
+
+fn split_cells(label: Str, weight: Fraction, share: Fraction) -> List<Text> {
+  digits = weight.decimal_text() else panic("weights are written as decimals")
+  ["  {label}", digits, share.percent_text(), share.exact_text()]
 }
 
 table title(fault: Fault) -> Str {

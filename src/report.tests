@@ -1,4 +1,4 @@
-import ./model { Model, many_plans }
+import ./model { Model, many_plans, written_rate }
 import ./parser
 import ./samples { plan_with }
 
@@ -42,25 +42,9 @@ test "at least as much comes back round a runaway circle as its message says" {
   expect limited_count > 500
 }
 
-// A percentage if its decimals end, which the model's do within four places, or else a fraction.
-fn written_rate(above: Int, below: Int) -> Text {
-  common = above.gcd(below)
-  if above * 1_000_000 % below != 0 { return "{above / common}/{below / common}" }
-  millionths = above * 1_000_000 / below
-  digits = "{millionths / 10_000}.{(millionths % 10_000).zero_pad(4)}"
-  "{digits.without_trailing_zeros()}%"
-}
-
-fn expected_rule(group: Model, number: Int) -> Text {
-  rule = group.rules[number]
-  share = written_rate(rule.weight, group.wholes[rule.from])
-  markup = if rule.markup_percent == 0 { "" } else { " plus {rule.markup_percent}%" }
-  "rule {number}: {share} of {group.name_of(rule.from)} {group.target_text(rule)}{markup}"
-}
-
 // How the rules should be listed, going by what the model wrote on their lines.
 fn listing(group: Model, rules: [Rule]) -> Text {
-  rules.map(rule => "  line {rule.line}, {expected_rule(group, rule.line - 1)}\n").join("")
+  rules.map(rule => "  line {rule.line}, {group.rule_text(rule.line - 1)}\n").join("")
 }
 
 fn expected_error(group: Model, plan: Plan, problem: Problem) -> Text {
@@ -77,7 +61,7 @@ fn expected_error(group: Model, plan: Plan, problem: Problem) -> Text {
       :by_key(key, _) = written.target else panic("the rule is by key")
       "leak: K{key} leaves {group.name_of(written.from)} nobody to charge, so "
         + "{written_rate(written.weight, whole)} lands nowhere\n"
-        + "  line {problem.line}, {expected_rule(group, problem.line - 1)}\n"
+        + "  line {problem.line}, {group.rule_text(problem.line - 1)}\n"
     }
     :no_exit(circle) =>
       "circle with no exit: nothing that enters {members} is ever charged to a company\n"
