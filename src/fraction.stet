@@ -63,7 +63,7 @@ pub fn Fraction.div(self, other: Fraction) -> Fraction {
 // Reads a percentage such as 12.5%, or a fraction such as 1/3. A bare number could mean either.
 pub fn Fraction.parse(text: Str) -> Fraction? {
   if text.strip_suffix("%") is some(percent) {
-    return (try Fraction.parse_decimal(percent)).mul(Fraction.of(1, 100))
+    return Fraction.parse_decimal(percent, percent_shift)
   }
 
   (above, below) = text.cut('/')
@@ -72,12 +72,12 @@ pub fn Fraction.parse(text: Str) -> Fraction? {
   Fraction(try parse_digits(above), denominator)
 }
 
-// Reads digits, perhaps with a decimal point between them.
-pub fn Fraction.parse_decimal(text: Str) -> Fraction? {
+// Reads digits, perhaps with a decimal point between them, and moves that `shift` places left.
+pub fn Fraction.parse_decimal(text: Str, shift: Size = 0) -> Fraction? {
   (units, after_point) = text.cut('.')
   if units.is_empty() or after_point == "" { return none }
   decimals = after_point else ""
-  Fraction(try parse_digits("{units}{decimals}"), power_of_ten(decimals.size))
+  Fraction(try parse_digits("{units}{decimals}"), power_of_ten(decimals.size + shift))
 }
 
 fn parse_digits(digits: Str) -> Nat? { Nat.parse_decimal(digits, max_digits: digits.size) }

@@ -32,6 +32,7 @@ pub fn find(plan: Plan) -> List<Warning> {
 // Recipients with the same list of rules share a warning. The warnings go by their first
 // recipients.
 fn repeated_charges(rules: [Rule]) -> List<Warning> {
+  if rules.size < 2 { return [] }
   var positions = Map<Account, List<Int>>()
   for at, rule in rules {
     for to in rule.charged() { positions.get_or_insert(to, []).push(at) }
