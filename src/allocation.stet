@@ -1,10 +1,9 @@
 // Decides which costs are accepted, and works out where one unit of each finally lands.
 part proofs/allocation
 
-import ./equation {
-  Basis, Equation, Ratio, Term, Values, charges_cover, mentions, passed_on, rate, worth,
-}
-import ./plan { Account, Charge, Plan, Pool, Region, go_to }
+import ./equation { Basis, Equation, Term, Values, charges_cover, mentions, passed_on, rate, worth }
+import ./plan { Account, Charge, Plan, Pool, Region, Rule, go_to, shares_of }
+import ./ratio { Ratio, ratio_of, sum_of }
 import ./solver { Runaway, all_covered, is_numbered, names_no_pool }
 
 // Where one unit of a pool's own cost finally lands.
@@ -118,15 +117,15 @@ pub spec fn charges_only_accepted(plan: Plan, costs: [Landing?]) -> Bool {
   }
 }
 
-// The pool charges out exactly 100%, and none of its rules is left with nobody to charge.
+// The pool's rules total exactly 100% as they're written, and each one's charges total its share.
+// By Rule's claims, they do unless it's above 0% and has nobody to charge.
 pub spec fn is_balanced(pool: Pool) -> Bool {
-  shares_total_one(pool.charges())
-    and every rule in pool.rules { rule.charges.size > 0 or rule.share.numerator.value() == 0 }
+  total = sum_of(pool.rules.map(rule => rule.share))
+  total.above == total.below and every rule in pool.rules { charges_its_share(rule) }
 }
 
-pub spec fn shares_total_one(charges: [Charge]) -> Bool {
-  total = passed_on(charges, :at_cost, all_ones())
-  total.above == total.below
+pub spec fn charges_its_share(rule: Rule) -> Bool {
+  sum_of(shares_of(rule.charges)).equals(ratio_of(rule.share))
 }
 
 pub spec fn all_ones() -> Values { Values { listed: [], others: 1 } }
@@ -211,6 +210,7 @@ fn balanced_equations(plan: Plan) -> List<Equation?> {
   for number, pool in plan.pools {
     row = Equation.of(number, pool.list_charges(), :at_cost)
     proof balance_carries_over(row, plan, number)
+    proof balance_is_as_written(pool)
     totals_one = row.total_parts().compare(row.whole) == 0
     system.push(
       if totals_one and not pool.rules.any(rule => rule.is_stranded()) { row } else { none }

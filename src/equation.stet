@@ -10,6 +10,7 @@
 import big { Nat }
 import ./fraction { Fraction, divide_exactly }
 import ./plan { Account, Charge, go_to }
+import ./ratio { Ratio }
 
 // Whether the rules' markups are left aside or added.
 pub type Basis = at_cost | with_markups
@@ -58,9 +59,6 @@ pub spec fn is_in_order(terms: [Term]) -> Bool {
     every i in 0..j { terms[i].account < terms[j].account }
   }
 }
-
-// A fraction that needn't be in its lowest terms.
-pub spec data Ratio { above: Int, below: Int }
 
 // What's charged for each unit in its pool: its share, or its share times (1 + its markup).
 pub spec fn rate(charge: Charge, basis: Basis) -> Ratio {

@@ -1,5 +1,6 @@
 // A group's charging rules, with every name looked up.
 import ./fraction { Fraction }
+import ./ratio { ratio_of, sum_of }
 
 // A pool or a company. The pools are numbered first, in order, and then the companies.
 pub type Account = Size
@@ -14,20 +15,64 @@ pub data Member { account: Account, weight: Fraction }
 // excepted, and those of weight 0.
 pub data Split { key: Text, excepted: List<Text>, recipients: List<Member> }
 
+pub spec fn weights_of(members: [Member]) -> [Fraction] { members.map(member => member.weight) }
+
+pub spec fn shares_of(charges: [Charge]) -> [Fraction] { charges.map(charge => charge.share) }
+
 pub fn Split.total_weight(self) -> Fraction {
+  spec weights = weights_of(@recipients)
+  claim ratio_of(result).equals(sum_of(weights))
+
   var total = Fraction.of(0)
-  for member in @recipients { total = total.add(member.weight) }
+  for at, member in @recipients {
+    invariant ratio_of(total).equals(sum_of(weights[..at]))
+
+    spec (before, added) = (ratio_of(total), ratio_of(member.weight))
+    total = total.add(member.weight)
+    proof ratio.equals_combine(before, sum_of(weights[..at]), added, added)
+    proof ratio.equality_chains(ratio_of(total), before.plus(added), sum_of(weights[..at + 1]))
+  }
+
   total
 }
 
 // Divides a share among the recipients, in proportion to their weights.
 fn Split.charges(self, share: Fraction, markup: Fraction) -> List<Charge> {
+  claim is_split_of(result, @recipients, share, markup)
+  claim result.size == 0 or sum_of(shares_of(result)).equals(ratio_of(share))
+
+  if @recipients.is_empty() { return [] }
   total = @total_weight()
-  @recipients.map(member => Charge {
-    to: member.account,
-    share: share.mul(member.weight).div(total),
-    markup,
-  })
+  per_unit = share.div(total)
+  spec exact = ratio_of(share).over(sum_of(weights_of(@recipients)))
+  proof ratio.equals_combine(
+    ratio_of(share),
+    ratio_of(share),
+    ratio_of(total),
+    sum_of(weights_of(@recipients)),
+  )
+  proof ratio.equality_chains(ratio_of(per_unit), ratio_of(share).over(ratio_of(total)), exact)
+
+  var charges = List<Charge>()
+  for member in @recipients {
+    portion = per_unit.mul(member.weight)
+    spec weight = ratio_of(member.weight)
+    proof ratio.equals_combine(ratio_of(per_unit), exact, weight, weight)
+    proof ratio.equality_chains(
+      ratio_of(portion),
+      ratio_of(per_unit).times(weight),
+      exact.times(weight),
+    )
+    charges.push(Charge { to: member.account, share: portion, markup })
+  }
+
+  proof ratio.sum_scales(shares_of(charges), weights_of(@recipients), exact)
+  proof ratio.equality_chains(
+    sum_of(shares_of(charges)),
+    exact.times(sum_of(weights_of(@recipients))),
+    ratio_of(share),
+  )
+  charges
 }
 
 pub type Target = to(Account) | by_key(Frozen<Split>)
@@ -42,6 +87,28 @@ pub type Rule {
   pub readonly share: Fraction,
   pub readonly markup: Fraction,
   pub readonly charges: Frozen<List<Charge>>,
+}
+  claim match @target {
+    :to(account) => @charges.size == 1
+      and @charges[0] == Charge { to: account, share: @share, markup: @markup }
+    :by_key(split) => is_split_of(@charges, split.recipients, @share, @markup)
+  }
+  // If there's anybody to charge, nothing is lost or gained, however the weights divide.
+  claim @charges.size == 0 or sum_of(shares_of(@charges)).equals(ratio_of(@share))
+
+// Each recipient has one charge, with the markup, of the share times its weight over their total.
+pub spec fn is_split_of(
+  charges: [Charge],
+  recipients: [Member],
+  share: Fraction,
+  markup: Fraction,
+) -> Bool {
+  per_unit = ratio_of(share).over(sum_of(weights_of(recipients)))
+  charges.size == recipients.size and every at, member in recipients {
+    charges[at].to == member.account
+      and charges[at].markup == markup
+      and ratio_of(charges[at].share).equals(per_unit.times(ratio_of(member.weight)))
+  }
 }
 
 pub fn Rule.new(

@@ -2,12 +2,18 @@
 // claims about the rules, by choosing the values.
 part of allocation
 
+spec fn shares_total_one(charges: [Charge]) -> Bool {
+  total = passed_on(charges, :at_cost, all_ones())
+  total.above == total.below
+}
+
 // What `allocate` claims of one accepted cost.
 spec fn is_sound(landing: Landing, plan: Plan, pool: Int) -> Bool {
   names_no_pool(landing.at_cost, plan.pools.size)
     and names_no_pool(landing.with_markups, plan.pools.size)
     and landing.at_cost.terms.sum(term => term.parts.value()) == landing.at_cost.whole.value()
     and (0 <= pool < plan.pools.size and is_balanced(plan.pools[pool]))
+    and shares_total_one(plan.pools[pool].charges())
     and (every values: Values {
       if never_drains(plan, values) { values.at(pool) <= 0 }
     })
@@ -85,6 +91,59 @@ proof fn balance_carries_over(row: Equation, plan: Plan, pool: Int) {
     == shares_total_one(plan.pools[pool].charges())
 
   equality_carries_over(row, plan, pool, :at_cost, all_ones())
+}
+
+proof fn ones_sum_the_shares(charges: [Charge]) {
+  claim passed_on(charges, :at_cost, all_ones()) == sum_of(shares_of(charges))
+
+  if charges.size > 0 {
+    before = charges[..charges.size - 1]
+    ones_sum_the_shares(before)
+    prove identical(shares_of(charges)[..charges.size - 1], shares_of(before))
+  }
+}
+
+proof fn charges_total_their_rules(rules: [Rule]) {
+  require every rule in rules { charges_its_share(rule) }
+  claim sum_of(shares_of(rules.flat_map(rule => rule.charges)))
+    .equals(sum_of(rules.map(rule => rule.share)))
+
+  if rules.last() is some(last) {
+    before = rules[..rules.size - 1]
+    charges_total_their_rules(before)
+    earlier = shares_of(before.flat_map(rule => rule.charges))
+    prove identical(rules, before + [last])
+    prove identical(
+      rules.flat_map(rule => rule.charges),
+      before.flat_map(rule => rule.charges) + last.charges,
+    )
+    prove identical(
+      shares_of(rules.flat_map(rule => rule.charges)),
+      earlier + shares_of(last.charges),
+    )
+    prove identical(rules.map(rule => rule.share)[..rules.size - 1], before.map(rule => rule.share))
+    ratio.sums_join(earlier, shares_of(last.charges))
+    ratio.equals_combine(
+      sum_of(earlier),
+      sum_of(before.map(rule => rule.share)),
+      sum_of(shares_of(last.charges)),
+      ratio_of(last.share),
+    )
+  }
+}
+
+// The code adds up a pool's charges, and `is_balanced` adds up its rules.
+proof fn balance_is_as_written(pool: Pool) {
+  claim is_balanced(pool)
+    == (shares_total_one(pool.charges())
+      and every rule in pool.rules { rule.charges.size > 0 or rule.share.numerator.value() == 0 })
+
+  prove every rule in pool.rules {
+    charges_its_share(rule) == (rule.charges.size > 0 or rule.share.numerator.value() == 0)
+  }
+
+  ones_sum_the_shares(pool.charges())
+  if every rule in pool.rules { charges_its_share(rule) } { charges_total_their_rules(pool.rules) }
 }
 
 proof fn equality_follows(
@@ -338,10 +397,11 @@ proof fn traps_are_rejected(plan: Plan, costs: [Landing?]) {
 }
 
 // Shows that `is_faultless` can be met, by a pool that gets half of its charges back at 150%.
-pub proof fn a_circle_can_be_faultless(plan: Plan, back: Charge, out: Charge) {
-  require plan.pools.size == 1, plan.pools[0].charges() == [back, out], back.to == 0, out.to == 1
-  require every charge in [back, out] {
-    every fraction in [charge.share, charge.markup] {
+pub proof fn a_circle_can_be_faultless(plan: Plan, back: Rule, out: Rule) {
+  require plan.pools.size == 1, plan.pools[0].rules == [back, out]
+  require back.target is :to(0), out.target is :to(1)
+  require every rule in [back, out] {
+    every fraction in [rule.share, rule.markup] {
       fraction.numerator.value() == 1 and fraction.denominator.value() == 2
     }
   }
