@@ -25,6 +25,7 @@ pub fn Split.total_weight(self) -> Fraction {
 
   var total = Fraction.of(0)
   for at, member in @recipients {
+    // The steps below carry this over to the next weight, though `add` reduces the total.
     invariant ratio_of(total).equals(sum_of(weights[..at]))
 
     spec (before, added) = (ratio_of(total), ratio_of(member.weight))

@@ -112,16 +112,10 @@ proof fn charges_total_their_rules(rules: [Rule]) {
     before = rules[..rules.size - 1]
     charges_total_their_rules(before)
     earlier = shares_of(before.flat_map(rule => rule.charges))
-    prove identical(rules, before + [last])
-    prove identical(
-      rules.flat_map(rule => rule.charges),
-      before.flat_map(rule => rule.charges) + last.charges,
-    )
     prove identical(
       shares_of(rules.flat_map(rule => rule.charges)),
       earlier + shares_of(last.charges),
     )
-    prove identical(rules.map(rule => rule.share)[..rules.size - 1], before.map(rule => rule.share))
     ratio.sums_join(earlier, shares_of(last.charges))
     ratio.equals_combine(
       sum_of(earlier),
