@@ -5,8 +5,9 @@ recharges as simultaneous equations, in exact fractions, and shows where one uni
 finally lands.
 
     stet build
-    tmp/main examples/group.rules     # sound rules, with a circle
-    tmp/main examples/faults.rules    # one of each fault
+    tmp/main examples/group.rules            # sound rules, with a circle
+    tmp/main examples/faults.rules           # one of each fault
+    tmp/main --splits examples/keys.rules    # rules by key, with their working
 
 It exits with 0 if every cost is accepted, 1 if any is rejected, 2 if the rules can't be read, and 3
 if the report can't be written. If a pipe closes early, as with `| head`, it exits with 141. Give `-`
@@ -32,6 +33,32 @@ Lines may come in any order. Put quotes around a name that has a space, a comma,
 it. Any other `#` begins a comment, and needs a space on each side if it follows other text, so that
 `Shop #2` isn't read as `Shop`.
 
+## Charging by a key
+
+    company "UK Sales", France, Spain
+    pool IT, HR
+
+    key headcount: "UK Sales" 60, France 22.5, Spain 7.5
+    key headcount: HR 10, IT 8
+    rule it: 80% of IT by headcount except France, HR plus 5%
+
+A **key** lists pools and companies, each with a weight such as `60` or `22.5`, with no commas in it.
+Several lines for one key add members.
+
+A rule may say `by KEY` in place of `to NAME`, and then `except` and `plus` if it needs them, in that
+order. Its share is split exactly among the key's members, in proportion to their weights, and its
+markup applies to each part. It leaves out its own pool, the members after `except`, and those of
+weight 0. A pool can blend keys, as in 60% by turnover and 40% by headcount.
+
+`--splits` shows how each rule by key is split, before the usual report. The shares are of the pool,
+before any markup.
+
+    rule it: 80% of IT by headcount except France, HR plus 5%
+      charged to  weight      share  exact share
+      UK Sales        60  ~71.1111%  32/45
+      Spain          7.5   ~8.8889%  4/45
+      (total)       67.5   80.0000%  4/5
+
 ## Reading the report
 
     IT: accepted
@@ -46,7 +73,7 @@ its rules and their lines. A cost is rejected if any part of it can reach an err
 
 | Error | Meaning |
 |-|-|
-| leak | A pool's shares total less than 100%, by however little. |
+| leak | A pool's shares total less than 100%, by however little. Or a rule by key above 0% has nobody to charge. |
 | double charge | They total more than 100%. |
 | circle with no exit | Some pools charge only each other. |
 | runaway circle | As much comes back round a circle as went in, or more, so its charges never settle. |
@@ -54,12 +81,18 @@ its rules and their lines. A cost is rejected if any part of it can reach an err
 | Warning | Meaning |
 |-|-|
 | markup on markup | A pool marks up charges that already include a markup. |
-| possible double charge | Two rules charge one pool to the same recipient. |
+| possible double charge | Two or more rules charge one pool to the same recipient, and they aren't all by different keys. |
 
 ## What's proved, and what's tested
 
-These are proved for any rules, once they've been read (see `allocate` in src/allocation.stet):
+These are proved for any rules, once they've been read (see `allocate` in src/allocation.stet, and
+`Rule` in src/plan.stet):
 
+- A rule by key gives each of its recipients its share times that one's weight over their total
+  weight, with its markup. Those parts add up to exactly its share, unless it has no recipients. If
+  it's above 0% and has none, no cost that can reach it is accepted. The equations below are made of
+  those parts, just as they're made of plain rules. Choosing the recipients from the key is part of
+  reading the file, and is only tested.
 - An accepted cost lands only at companies, each listed once, and leaving markups aside, its shares
   add up to exactly one.
 - The accepted costs' shares are the one and only solution of their pools' simultaneous equations,
@@ -69,10 +102,10 @@ These are proved for any rules, once they've been read (see `allocate` in src/al
 - No accepted cost is trapped or inflated without end. Pools that charge only each other are all
   rejected. And if the pools can be weighted so that no round of charges lowers the weighted money
   in them, every pool with a positive weight is rejected.
-- A cost is accepted if each pool that it can reach charges out exactly 100%, and their charges
-  settle. Settling means that those pools can be weighted so that each, with its markups, passes
-  on less than its own weight. That this is the same as repeated charges dying away is a standard
-  result, which is tested here but not proved.
+- A cost is accepted if each pool that it can reach has rules that total exactly 100%, none of which
+  is above 0% with nobody to charge, and their charges settle. Settling means that those pools can be
+  weighted so that each, with its markups, passes on less than its own weight. That this is the same
+  as repeated charges dying away is a standard result, which is tested here but not proved.
 
 These are proved of the report (see src/report.stet, and `check_file` in src/main.stet):
 
@@ -81,7 +114,8 @@ These are proved of the report (see src/report.stet, and `check_file` in src/mai
 - An accepted cost's table has a row for each company that bears a share of it, made from that
   company's name and exact figures, and then a row made from the exact totals.
 - A check exits with 0 or 1 only after printing the whole report, and with 0 only if every cost is
-  accepted. It exits with 1 only if one isn't.
+  accepted. It exits with 1 only if one isn't. That holds with `--splits` too, which prints its
+  working and then the same report. What's in the working is only tested.
 - All of the input goes to the parser. If that reads it without a mistake, the check exits with 0
   or 1, unless writing the report fails.
 
@@ -97,9 +131,12 @@ every run, and would stop it:
 - What's billed for a cost covers that cost and the markups on it.
 
 The rest is only tested. A separate model uses determinants, on thousands of generated plans of up
-to six pools and four companies. Besides the verdicts and figures, it checks:
+to six pools and four companies, or four pools if they have keys. Besides the verdicts and figures,
+it checks:
 
-- which errors and warnings are found, and that each is printed with all of its pools and rules
+- who a rule by key charges, and the weights and shares that `--splits` shows
+- which errors and warnings are found, the warnings' order, and that each is printed with all of its
+  pools and rules
 - which error each rejected cost is blamed on
 - that at least as much comes back round a runaway circle as its message says
 - how much markup falls on the cost itself, and how much on other markups
@@ -116,6 +153,9 @@ malformed files, and the wording of the report.
 There are no limits, but exact fractions grow long in large circles. 1,000 pools that charge 200
 companies and a circle of 20 take about 2 seconds. 100 pools that all charge each other and 100
 companies take about 10, and 140 of each take about 45.
+
+A rule by key takes about as long as its parts would if they were written out one by one. A key of
+100,000 companies takes under a second.
 
 Even with short fractions, time grows with the square of a circle's size, and of the number of pools
 that one pool charges. A ring of 50,000 takes about 7 seconds, and one pool that charges 16,000 takes

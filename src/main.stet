@@ -17,6 +17,11 @@ const lost_output_code: u8 = 3
 //   pool IT, HR
 //   rule it-hr: 20% of IT to HR plus 5%
 //   rule hr-fr: 1/3 of HR to France
+//   key headcount: "UK Sales" 60, France 22.5, HR 10, IT 8
+//   rule it: 80% of IT by headcount except France, HR plus 5%
+//
+// A rule by key is split among the key's members in proportion to their weights, leaving out its
+// own pool, those after `except`, and those of weight 0.
 //
 // Exits with 0 if every cost is accepted, 1 if any is rejected, 2 if FILE can't be read, and 3 if
 // the report can't be written.

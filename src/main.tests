@@ -5,6 +5,8 @@ import ./model { Model, many_plans }
 
 const group_rules: Str = embed "../examples/group.rules"
 const group_report: Str = embed "../examples/group.out"
+const keys_rules: Str = embed "../examples/keys.rules"
+const keys_report: Str = embed "../examples/keys.out"
 const faults_rules: Str = embed "../examples/faults.rules"
 const faults_report: Str = embed "../examples/faults.out"
 
@@ -18,6 +20,12 @@ test "sound rules exit with 0" with scenarios {
     expect run_command("group.rules") == CommandResult { stdout: group_report }
     expect run_command("-", input: group_rules)
       == CommandResult { stdout: group_report.replace("group.rules", "-") }
+  })
+}
+
+test "the example with keys is shown with its working" with scenarios {
+  with_tool(() => {
+    expect run_command("--splits -", input: keys_rules) == CommandResult { stdout: keys_report }
   })
 }
 
@@ -50,7 +58,7 @@ test "a reader that goes away ends the tool with 141" with scenarios {
 
 // Changes one byte of a valid file, or cuts it short there.
 test "a damaged file is refused or gets a verdict" (position: u16, new_byte: u8?) {
-  var input = copy faults_rules.bytes
+  var input = copy each(faults_rules, keys_rules).bytes
   index = Int(position) % input.size
   if new_byte is some(byte) { input[index] = byte } else { input.truncate(index) }
   plan = parser.parse(input.utf8_lossy()) catch e {
@@ -60,6 +68,8 @@ test "a damaged file is refused or gets a verdict" (position: u16, new_byte: u8?
 
   outcome = report.check(plan, "file")
   expect outcome.is_accepted == not outcome.text().contains(": error: ")
+  expect report.splits(plan).is_empty()
+    == plan.pools.all(pool => pool.rules.all(rule => rule.target is :to(_)))
 }
 
 fn percent(ratio: (Int, Int)) -> Text {

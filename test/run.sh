@@ -37,3 +37,5 @@ fi
 
 expect_exit 0 "$PROGRAM" --help
 expect_text out usage
+expect_text out 'key headcount:'
+expect_text out --splits
