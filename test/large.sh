@@ -47,3 +47,39 @@ code=0
 [ "$code" = 1 ]
 expect_line 'error: runaway circle'
 expect_line '^0 of 50 costs accepted, 1 error'
+
+# 40 pools and 100 companies in one key, whose weights divide badly, and the same rules written out.
+headcount() {
+  awk -v by_key="$1" 'BEGIN {
+    for (i = 1; i <= 140; i++) {
+      tenths[i] = i * i * 37 % 1009 + 1
+      total += tenths[i]
+      print (i <= 40 ? "pool" : "company") " A" i
+      if (by_key) print "key headcount: A" i " " tenths[i] / 10
+    }
+    for (i = 1; i <= 40; i++) {
+      if (by_key) print "rule r" i ": 100% of A" i " by headcount except A140 plus 5%"
+      else for (j = 1; j < 140; j++) if (j != i) {
+        share = tenths[j] "/" total - tenths[i] - tenths[140]
+        print "rule r" i "-" j ": " share " of A" i " to A" j " plus 5%"
+      }
+    }
+  }' > group
+  "$PROGRAM" group > out
+  expect_line '^40 of 40 costs accepted, 0 errors, 40 warnings$'
+}
+
+headcount 0
+sed '/: warning: /,$d' out > written_out
+headcount 1
+sed '/: warning: /,$d' out | cmp - written_out
+
+# Two rules by a key of 100,000 companies, which all share one warning.
+awk 'BEGIN {
+  print "pool IT\nrule a: 50% of IT by sites\nrule b: 50% of IT by sites"
+  for (i = 1; i <= 100000; i++) print "company C" i "\nkey sites: C" i " 2.5"
+}' > wide
+"$PROGRAM" --splits wide > out
+expect_line '^1 of 1 cost accepted, 0 errors, 1 warning$'
+[ "$(grep -c ' 2.5  *0.0005%  1/200000$' out)" = 200000 ]
+[ "$(grep -c '  1/100000$' out)" = 100000 ]
