@@ -75,3 +75,5 @@ None.
   order, with a markup warning last.
 - `--splits` shows each rule by key in file order, even one for 0%, or one whose cost is rejected.
   Rows are in the key's order, and a rule with no recipients has no table. The exit code is unaffected.
+- A comma in a key always ends a member, so `UK 1,200 5` gives UK 1, and gives 5 to an account that's
+  named `200`. If there's no such account, or no weight after it, that's a mistake.
