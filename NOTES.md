@@ -1,10 +1,16 @@
 # Notes
 
 ## Open questions
-None.
+1. Is it right that `--csv` moves a percent by 0.01 where that's needed to total 100.00? The ticket
+   rounds each one as the report does, but three thirds would then be 99.99% and six sixths 100.02%.
+   The ledger spreads real costs by them, so that would be a leak or a double charge, against rule 1.
+   The rule is kept, and thirds are exported as 33.34, 33.33 and 33.33. See "The export" below.
+2. Does anybody open the export in a spreadsheet? Names are written as declared, so a spreadsheet
+   would take one that begins with `=`, `+`, `-` or `@` for a formula.
 
 ## Rules that must always hold
-1. Leaving markups aside, the final shares of every accepted cost add up to exactly one.
+1. Leaving markups aside, the final shares of every accepted cost add up to exactly one. In the
+   export, they add up to exactly 100.00.
 2. Each figure is what the rules give, exactly, however often a cost goes round a circle.
 3. A cost that can reach a leak or a double charge is never accepted, even if the two cancel out.
    A rule by key above 0% with nobody to charge is a leak, whatever its pool's other rules total.
@@ -18,6 +24,8 @@ None.
    by one in exact fractions, and come about as quickly.
 9. Keys don't change the report of a file that has none. No word is reserved, so `key`, `by` and
    `except` can be names.
+10. The export has rows for just the costs that the report accepts, and the exit code is the report's.
+11. No exported percent is as much as 0.01 away from the company's exact percentage.
 
 ## Other rules
 - Every pool is taken to have costs of its own, so every pool is traced, even one that's only meant
@@ -77,3 +85,14 @@ None.
   Rows are in the key's order, and a rule with no recipients has no table. The exit code is unaffected.
 - A comma in a key always ends a member, so `UK 1,200 5` gives UK 1, and gives 5 to an account that's
   named `200`. If there's no such account, or no weight after it, that's a mistake.
+
+### The export
+- A cost's percents are rounded to the nearest 0.01, with a half rounded up, if they then total
+  100.00. Otherwise as few as possible are rounded the other way: those that were nearest to halfway.
+  Among equals, the earlier row gets the higher figure. No message says that this was done.
+- A company in a cost's table has a row even if its percent is `0.00`, or its name is `(total)`.
+- The errors, warnings and last line are printed after the rows. The lines that say which error
+  rejected a cost, and what its markups add, aren't printed at all.
+- If the rows can't be written, that's all that's reported, and the exit code is 3. If standard error
+  can't be written, the exit code is unaffected.
+- `--csv` with `--splits` is refused before the file is read.
