@@ -1,7 +1,8 @@
-// recharge [--splits] FILE
+// recharge [--splits | --csv] FILE
 import cli
 import io
 import printf
+import ./ledger
 import ./parser
 import ./report
 
@@ -28,7 +29,8 @@ const lost_output_code: u8 = 3
 data Options {
   file: cli.FileOrDash,
   splits: Bool,  // first show how each rule by key is split among its recipients
-}
+  csv: Bool,     // print the final shares as CSV for the ledger, in place of the report
+} where not (csv and splits), "--csv and --splits can't be used together"
 
 Options is cli.Cli { file as "FILE" }
 
@@ -53,11 +55,14 @@ fn check_file(options: Options) -> u8 {
     last parser.parse(_) returned read and identical(read, shown)
   }
 
-  // It only exits with 0 or 1 after printing the whole report, and with 0 only if that accepts all.
+  // It only exits with 0 or 1 after printing the whole report or export, and with 0 only if that
+  // accepts all.
   claim if result <= 1 {
     any report.check(_, _) returned checked {
       (result == 0) == checked.is_accepted
-        and if options.splits {
+        and if options.csv {
+          any ledger.export(_, _) returned rows { io.printed() == rows.bytes }
+        } else if options.splits {
           any report.splits(_) returned working {
             io.printed() == working.bytes + checked.text().bytes
           }
@@ -89,9 +94,21 @@ fn check_file(options: Options) -> u8 {
   }
 
   outcome = report.check(plan, file)
-  text = if options.splits { report.splits(plan) + outcome.text() } else { outcome.text() }
+  text = if options.csv {
+    ledger.export(plan, outcome.costs)
+  } else if options.splits {
+    report.splits(plan) + outcome.text()
+  } else {
+    outcome.text()
+  }
+
   io.with_stdout(add => add(text)) catch e {
     return io.report(lost_output_code, "recharge: the report is incomplete: {e}")
+  }
+
+  // print_error ends the last line itself.
+  if options.csv {
+    io.print_error(outcome.findings + outcome.summary.trim_suffix("\n"))
   }
 
   if outcome.is_accepted { 0 } else { rejected_code }

@@ -7,8 +7,14 @@ import ./plan { Account, Plan, Rule, Split, Target }
 import ./problems { Fault, Problem }
 import ./warnings { Warning }
 
-// `verdicts` has a paragraph for each cost, and `findings` has the errors and warnings.
-pub data Report { verdicts: List<Text>, findings: Text, summary: Text, is_accepted: Bool }
+// `verdicts` has a paragraph for each of `costs`, and `findings` has the errors and warnings.
+pub data Report {
+  costs: List<Landing?>,
+  verdicts: List<Text>,
+  findings: Text,
+  summary: Text,
+  is_accepted: Bool,
+}
 
 pub fn Report.text(self) -> Text {
   claim result == @verdicts.join("") + @findings + @summary
@@ -72,7 +78,13 @@ pub fn check(plan: Plan, file: Str) -> Report {
     "{accepted.with_commas()} of {plan.pools.size.with_noun("cost", "costs")} accepted, "
   summary.add("{found.size.with_noun("error", "errors")}, ")
   summary.add("{warned.size.with_noun("warning", "warnings")}\n")
-  Report { verdicts, findings, summary, is_accepted: accepted == plan.pools.size }
+  Report {
+    costs: allocated.costs,
+    verdicts,
+    findings,
+    summary,
+    is_accepted: accepted == plan.pools.size,
+  }
 }
 
 // A line of an accepted cost's table, before it's rounded.

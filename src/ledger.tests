@@ -1,0 +1,24 @@
+import csv
+import ./parser
+
+fn exported(rules: Str) -> Text {
+  plan = parser.parse(rules)
+  export(plan, allocation.allocate(plan).costs)
+}
+
+fn with_name(name: Str) -> Text {
+  exported("pool IT\ncompany \"{name}\"\nrule a: 100% of IT to \"{name}\"")
+}
+
+test "a name is as declared, with quotes only if it has a comma" {
+  name = each("(total)", " UK ", "a;b", "O'Neil", `a\b`, "=1+1", "\u{feff}UK", "cost")
+  expect with_name(name) == "cost,company,percent\nIT,{name},100.00\n"
+  expect with_name("{name},") == "cost,company,percent\nIT,\"{name},\",100.00\n"
+}
+
+test "a name is refused, or else a CSV reader gets it back" (before: Text, after: Text) {
+  name = "{before}{each("", ",", "\"", "\"\"", "\r", "\n")}{after}"
+  text = with_name(name) catch parser.Mistakes(_) { return }
+  rows = csv.rows(text, ',')
+  expect rows.size == 2 and rows[1] == ["IT", name, "100.00"]
+}
