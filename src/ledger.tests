@@ -1,4 +1,6 @@
 import csv
+import decimal
+import ./model { many_plans }
 import ./parser
 
 fn exported(rules: Str) -> Text {
@@ -21,4 +23,21 @@ test "a name is refused, or else a CSV reader gets it back" (before: Text, after
   text = with_name(name) catch parser.Mistakes(_) { return }
   rows = csv.rows(text, ',')
   expect rows.size == 2 and rows[1] == ["IT", name, "100.00"]
+}
+
+test "the percents are the model's, whether the nearest would total 100.00, or less, or more" {
+  var totals = List<Int>()
+  for group in many_plans() {
+    var expected = List<Int>()
+    for pool in 0..group.pool_count() {
+      if not group.accepts(pool) { continue }
+      expected.append(group.exported_percents(pool).map(row => row.hundredths))
+      totals.push(group.nearest_percents(pool).sum(row => row.hundredths))
+    }
+
+    rows = csv.rows(exported(group.source()), ',')
+    expect rows[1..].map(row => decimal.read(row[2], 2) else panic("it's a number")) == expected
+  }
+
+  expect [9999, 10_000, 10_001].all(total => totals.count(other => other == total) > 20)
 }

@@ -1,4 +1,5 @@
 // These tests run the real main on a simulated machine.
+import decimal
 import server/scenarios { CommandResult, run_command, start_command, write_file }
 import ./fraction { Fraction }
 import ./model { Model, many_plans }
@@ -142,12 +143,31 @@ fn expected_splits(group: Model) -> List<Text> {
   lines
 }
 
+fn expected_export(group: Model) -> Text {
+  var text = "cost,company,percent\n"
+  for pool in 0..group.pool_count() {
+    if not group.accepts(pool) { continue }
+    for row in group.exported_percents(pool) {
+      digits = decimal.text(row.hundredths, 2)
+      text.add("{group.name_of(pool)},{group.name_of(row.company)},{digits}\n")
+    }
+  }
+
+  text
+}
+
 fn expect_command_to_match(group: Model) {
   ran = run_command("-", input: group.source())
   shown = run_command("--splits -", input: group.source())
   working = shown.stdout.strip_suffix(ran.stdout) else panic("the usual report comes last")
   expect working.lines().map(line => line.words().list().join(" ")) == expected_splits(group)
   expect shown.exit_code == ran.exit_code and shown.stderr == ""
+
+  expect run_command("--csv -", input: group.source()) == CommandResult {
+    exit_code: ran.exit_code,
+    stdout: expected_export(group),
+    stderr: findings_in(ran.stdout, "-"),
+  }
 
   paragraphs = ran.stdout.split_text("\n\n")
   var accepted = 0

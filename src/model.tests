@@ -15,6 +15,9 @@ pub data Charge { rule: Int, from: Int, to: Int, weight: Int, markup_percent: In
 // A member is an account and a number of units, each of which is written as `hundredths` / 100.
 pub data ModelKey { members: List<(Int, Int)>, hundredths: Int }
 
+// `lost` is what rounding to the nearest took off the share, in one unit for all of a cost's rows.
+pub data ModelPercent { company: Int, hundredths: Int, lost: Int }
+
 // `charges` has the rules written out one by one.
 pub data Model {
   rules: List<ModelRule>,
@@ -261,6 +264,28 @@ pub fn Model.final_share(self, pool: Int, company: Int, has_markups: Bool) -> (I
   var replaced = copy matrix
   for at, from in pools { replaced[at][0] = @charged(from, company, has_markups) }
   (determinant(replaced), determinant(matrix))
+}
+
+// Each company that bears some of an accepted cost, and its nearest hundredth of a percent.
+pub fn Model.nearest_percents(self, pool: Int) -> List<ModelPercent> {
+  @companies().filter_map(company => {
+    (above, below) = @final_share(pool, company, false)
+    if above == 0 { return none }
+    hundredths = (20_000 * i128(above) + below) / (2 * i128(below))
+    lost = 10_000 * i128(above) - hundredths * below
+    ModelPercent { company, hundredths: Int(hundredths), lost: Int(lost) }
+  })
+}
+
+// The nearest figures, with one at a time rounded the other way until they total 100.00.
+pub fn Model.exported_percents(self, pool: Int) -> List<ModelPercent> {
+  var rows = @nearest_percents(pool), unmoved = List.filled_by(rows.size, at => at)
+  loop {
+    step = (10_000 - rows.sum(row => row.hundredths)).sign()
+    if step == 0 { return rows }
+    unmoved.sort_by(at => (step * rows[at].lost, -step * at))
+    rows[unmoved.pop() else panic("some row can move")].hundredths += step
+  }
 }
 
 // The markups that a unit in `pool` would bear if each were on the bare cost, in the same form.
