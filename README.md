@@ -8,6 +8,7 @@ finally lands.
     tmp/main examples/group.rules            # sound rules, with a circle
     tmp/main examples/faults.rules           # one of each fault
     tmp/main --splits examples/keys.rules    # rules by key, with their working
+    tmp/main --csv examples/group.rules      # the final shares, for the ledger
 
 It exits with 0 if every cost is accepted, 1 if any is rejected, 2 if the rules can't be read, and 3
 if the report can't be written. If a pipe closes early, as with `| head`, it exits with 141. Give `-`
@@ -82,6 +83,27 @@ its rules and their lines. A cost is rejected if any part of it can reach an err
 |-|-|
 | markup on markup | A pool marks up charges that already include a markup. |
 | possible double charge | Two or more rules charge one pool to the same recipient, and they aren't all by different keys. |
+
+## Exporting for the ledger
+
+`recharge --csv examples/group.rules > shares.csv` saves this, in place of the report:
+
+    cost,company,percent
+    IT,UK Sales,81.63
+    IT,France,18.37
+    HR,UK Sales,8.16
+    HR,France,91.84
+
+Each accepted cost has a row for each company in its table, in the report's order. A rejected cost
+has none, so check the exit code, which is the report's. The errors, the warnings and the report's
+last line go to standard error. A name is in quotes only if it has a comma. `--csv` can't be used
+with `--splits`.
+
+The percent is the company's final share, leaving markups aside, rounded to two decimal places. **Each
+cost's percents total exactly 100.00,** so that the ledger spreads all of it, and no more. Where the
+nearest figures wouldn't, as few as possible are rounded the other way, beginning with those nearest
+to halfway. Among equals the earlier row gets more, so three thirds are 33.34, 33.33 and 33.33. No
+percent is as much as 0.01 from the exact one.
 
 ## What's proved, and what's tested
 

@@ -24,6 +24,10 @@ const lost_output_code: u8 = 3
 // A rule by key is split among the key's members in proportion to their weights, leaving out its
 // own pool, those after `except`, and those of weight 0.
 //
+// `recharge --csv group.rules > shares.csv` saves rows such as IT,France,18.37 for the accepted
+// costs, leaving markups aside. Each cost's rows total 100.00, even if that means rounding some the
+// other way. The errors, the warnings and the last line of the report go to standard error.
+//
 // Exits with 0 if every cost is accepted, 1 if any is rejected, 2 if FILE can't be read, and 3 if
 // the report can't be written.
 data Options {
