@@ -83,3 +83,17 @@ awk 'BEGIN {
 expect_line '^1 of 1 cost accepted, 0 errors, 1 warning$'
 [ "$(grep -c ' 2.5  *0.0005%  1/200000$' out)" = 200000 ]
 [ "$(grep -c '  1/100000$' out)" = 100000 ]
+
+# Each of those shares is nearest to 0.00, but the ledger still has to spread the whole cost.
+"$PROGRAM" --csv wide > out 2> err
+awk 'BEGIN {
+  print "cost,company,percent"
+  for (i = 1; i <= 100000; i++) print "IT,C" i "," (i <= 10000 ? "0.01" : "0.00")
+}' | cmp - out
+"$PROGRAM" wide | sed -n '/: warning: /,$p' | cmp - err
+
+# The 40 costs that divide badly, whose fractions are hundreds of digits long, each total 100.00.
+"$PROGRAM" --csv group > out 2> err
+awk -F, 'NR > 1 { sub(/\./, "", $3); total[$1] += $3 }
+  END { for (cost in total) print total[cost] }' out > totals
+[ "$(grep -c '^10000$' totals)" = 40 ]

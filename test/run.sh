@@ -26,6 +26,10 @@ sed 's/100/99/' sound > leaky
 expect_exit 1 "$PROGRAM" - < leaky
 expect_text out '-:3: error: leak'
 
+expect_exit 1 "$PROGRAM" --csv leaky
+echo cost,company,percent | cmp - out
+expect_text err 'leaky:3: error: leak'
+
 expect_exit 2 "$PROGRAM" missing
 expect_text err 'no such file or folder'
 
@@ -33,9 +37,14 @@ expect_text err 'no such file or folder'
 if [ -w /dev/full ]; then
   expect_exit 3 sh -c '"$PROGRAM" sound > /dev/full'
   expect_text err 'the report is incomplete'
+  expect_exit 3 sh -c '"$PROGRAM" --csv sound > /dev/full'
+  expect_text err 'the report is incomplete'
+  expect_exit 0 sh -c '"$PROGRAM" --csv sound 2> /dev/full'
+  expect_text out IT,UK,100.00
 fi
 
 expect_exit 0 "$PROGRAM" --help
 expect_text out usage
 expect_text out 'key headcount:'
 expect_text out --splits
+expect_text out '--csv group.rules'
