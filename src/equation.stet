@@ -231,6 +231,11 @@ pub spec fn Equation.has_total(self, total: Fraction) -> Bool {
   total.is_ratio(@terms.sum(term => term.parts.value()), @whole.value())
 }
 
+// The shares add up to exactly one.
+pub spec fn Equation.adds_up(self) -> Bool {
+  @terms.sum(term => term.parts.value()) == @whole.value()
+}
+
 // How much of each unit goes to this account.
 pub fn Equation.share_of(self, account: Account) -> Fraction {
   claim @has_share(account, result)

@@ -5,6 +5,10 @@ import ./plan { Plan }
 
 // `costs` has an item for each pool, which is none if its cost is rejected.
 pub fn export(plan: Plan, costs: [Landing?]) -> Text {
+  proved require every cost in costs {
+    if cost is some(landing) { landing.at_cost.adds_up() }
+  }
+
   var text = "cost,company,percent\n"
   for number, cost in costs {
     landing = cost else continue

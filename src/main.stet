@@ -59,6 +59,13 @@ fn check_file(options: Options) -> u8 {
     last parser.parse(_) returned read and identical(read, shown)
   }
 
+  // The export is of that plan, and of the very costs that the report accepts or rejects.
+  claim before ledger.export(shown, costs) {
+    last report.check(planned, _) returned checked
+      and identical(planned, shown)
+      and identical(checked.costs, costs)
+  }
+
   // It only exits with 0 or 1 after printing the whole report or export, and with 0 only if that
   // accepts all.
   claim if result <= 1 {

@@ -26,6 +26,11 @@ pub fn Report.text(self) -> Text {
 pub fn check(plan: Plan, file: Str) -> Report {
   spec costs = allocation.allocate(plan).costs
 
+  claim identical(result.costs, costs)
+  claim every cost in result.costs {
+    if cost is some(landing) { landing.at_cost.adds_up() }
+  }
+
   // Each pool gets its own verdict, in order, and if that's "accepted", its own table.
   claim result.verdicts.size == plan.pools.size
   claim every number, pool in plan.pools {
