@@ -1,5 +1,6 @@
 // Writes the accepted costs' final shares as the CSV that the group's ledger imports.
 import ./allocation { Landing }
+import ./equation { Equation }
 import ./percents
 import ./plan { Plan }
 
@@ -9,19 +10,42 @@ pub fn export(plan: Plan, costs: [Landing?]) -> Text {
     if cost is some(landing) { landing.at_cost.adds_up() }
   }
 
+  // After the header come the accepted costs' rows, in order and without markups, and nothing else.
+  claim result.bytes
+    == "cost,company,percent\n".bytes
+      + range_list(0, costs.size).flat_map(number => match costs[number] {
+        some(landing) => rows(plan, plan.pools[number].name, landing.at_cost).join("").bytes
+        none => []
+      })
+
   var text = "cost,company,percent\n"
   for number, cost in costs {
     landing = cost else continue
-    rounded = percents.in_hundredths(landing.at_cost)
-    for at, term in landing.at_cost.terms {
-      text.add(row(plan.pools[number].name, plan.name_of(term.account), rounded[at]))
-    }
+    text.add(rows(plan, plan.pools[number].name, landing.at_cost).join(""))
   }
 
   text
 }
 
-fn row(cost: Str, company: Str, hundredths: Int) -> Text {
+fn rows(plan: Plan, cost: Str, shares: Equation) -> List<Text> {
+  proved require shares.adds_up()
+
+  // Each company that bears a share has a row, with its own name and percent.
+  claim result.size == shares.terms.size
+  claim any percents.in_hundredths(given) returned rounded {
+    identical(given, shares) and every at, term in shares.terms {
+      result[at] == row(cost, plan.name_of(term.account), rounded[at])
+    }
+  }
+
+  rounded = percents.in_hundredths(shares)
+  List.filled_by(rounded.size, at => row(cost, plan.name_of(shares.terms[at].account), rounded[at]))
+}
+
+fn row(cost: Str, company: Str, hundredths: Size) -> Text {
+  claim result
+    == cell(cost).bytes + "," + cell(company) + "," + fixed_point_text(hundredths, 2) + "\n"
+
   "{cell(cost)},{cell(company)},{hundredths / 100}.{(hundredths % 100).zero_pad(2)}\n"
 }
 
