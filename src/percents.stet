@@ -42,7 +42,6 @@ pub fn in_hundredths(shares: Equation) -> List<Int> {
   var order = List.filled_by(rounded.size, at => at)
   spec unsorted = order
   order.sort_with((a, b) => remainders[a].compare(remainders[b]) > 0)
-  proof permutation_distinct(order, unsorted, at => at)
   proof permutation_has_same_items(order, unsorted)
   left_over = whole_cost - rounded.sum()
   spec floors = rounded
@@ -95,16 +94,9 @@ proof fn fair_is_close(shares: Equation, figures: [Int]) {
   }
 
   all = errors(shares, figures)
-  prove every n in 0..=all.size {
-    all[..n].sum()
-      == figures[..n].sum() * shares.whole.value()
-        - 10_000 * shares.terms[..n].sum(term => term.parts.value())
-  }
-
   prove all.sum() == 0
   zeros = all.map(_ => 0)
   sums_order(all, zeros)
-  sums_order(zeros, all)
 }
 
 // No figure is above its nearest while another is below, so if the totals agree, they all do.
