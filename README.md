@@ -137,9 +137,21 @@ These are proved of the report (see src/report.stet, and `check_file` in src/mai
   company's name and exact figures, and then a row made from the exact totals.
 - A check exits with 0 or 1 only after printing the whole report, and with 0 only if every cost is
   accepted. It exits with 1 only if one isn't. That holds with `--splits` too, which prints its
-  working and then the same report. What's in the working is only tested.
+  working and then the same report. What's in the working is only tested. With `--csv`, it holds of
+  the whole export in place of the report.
 - All of the input goes to the parser. If that reads it without a mistake, the check exits with 0
   or 1, unless writing the report fails.
+
+These are proved of the export (see src/ledger.stet and src/percents.stet):
+
+- It's the header, and then a row for each company that bears a share of each cost that the report
+  accepts, in the report's order, and nothing else.
+- Each cost's percents total exactly 100.00, and none is as much as 0.01 from the exact share, leaving
+  markups aside. Each is written with two decimal places.
+- They're the nearest figures, with a half rounded up, whenever those total 100.00.
+
+Which figures move otherwise, how the names are written, and what goes to standard error are only
+tested.
 
 Two smaller steps are proved too: looking up names doesn't change the number of rules, and the
 division behind a percentage rounds correctly.
@@ -164,6 +176,8 @@ it checks:
 - how much markup falls on the cost itself, and how much on other markups
 - the tables as they're printed: their digits, their columns, and that only the companies
   listed are billed anything
+- the export as it's printed, and that standard error then has the report's errors, warnings and
+  last line
 - that each rule is read as it was written, in any order and layout
 
 Short names are tried with and without their quotes, to check that forgetting them never changes what
@@ -177,7 +191,7 @@ companies and a circle of 20 take about 2 seconds. 100 pools that all charge eac
 companies take about 10, and 140 of each take about 45.
 
 A rule by key takes about as long as its parts would if they were written out one by one. A key of
-100,000 companies takes under a second.
+100,000 companies takes under a second. `--csv` takes about as long as the report.
 
 Even with short fractions, time grows with the square of a circle's size, and of the number of pools
 that one pool charges. A ring of 50,000 takes about 7 seconds, and one pool that charges 16,000 takes
