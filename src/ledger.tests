@@ -8,9 +8,11 @@ fn exported(rules: Str) -> Text {
   export(plan, allocation.allocate(plan).costs)
 }
 
-fn with_name(name: Str) -> Text {
-  exported("pool IT\ncompany \"{name}\"\nrule a: 100% of IT to \"{name}\"")
+fn rules_naming(name: Str) -> Text {
+  "pool IT\ncompany \"{name}\"\nrule a: 100% of IT to \"{name}\""
 }
+
+fn with_name(name: Str) -> Text { exported(rules_naming(name)) }
 
 test "a name is as declared, with quotes only if it has a comma" {
   name = each("(total)", " UK ", "a;b", "O'Neil", `a\b`, "=1+1", "\u{feff}UK", "cost")
@@ -20,9 +22,15 @@ test "a name is as declared, with quotes only if it has a comma" {
 
 test "a name is refused, or else a CSV reader gets it back" (before: Text, after: Text) {
   name = "{before}{each("", ",", "\"", "\"\"", "\r", "\n")}{after}"
-  text = with_name(name) catch parser.Mistakes(_) { return }
-  rows = csv.rows(text, ',')
-  expect rows.size == 2 and rows[1] == ["IT", name, "100.00"]
+  plan = parser.parse(rules_naming(name)) catch _ { return }
+  declared = name.cut('"').0
+  expect plan.companies.size == 1 and plan.companies[0] == declared
+  rows = csv.rows(with_name(name), ',')
+  expect rows.size == 2 and rows[1] == ["IT", declared, "100.00"]
+}
+
+test "a quote ends a name, so none is ever exported in one" {
+  expect with_name("a\"\n#") == "cost,company,percent\nIT,a,100.00\n"
 }
 
 test "the percents are the model's, whether the nearest would total 100.00, or less, or more" {
