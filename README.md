@@ -107,54 +107,54 @@ percent is as much as 0.01 from the exact one.
 
 ## What's proved, and what's tested
 
-These are proved for any rules, once they've been read (see `allocate` in src/allocation.stet, and
-`Rule` in src/plan.stet):
+The proofs begin once the file has been read. Reading it is only tested: its names, its numbers, and
+who each rule by key charges. So is finding and wording the errors and warnings, including which
+rules they name.
 
-- A rule by key gives each of its recipients its share times that one's weight over their total
-  weight, with its markup. Those parts add up to exactly its share, unless it has no recipients. If
-  it's above 0% and has none, no cost that can reach it is accepted. The equations below are made of
-  those parts, just as they're made of plain rules. Choosing the recipients from the key is part of
-  reading the file, and is only tested.
-- An accepted cost lands only at companies, each listed once, and leaving markups aside, its shares
-  add up to exactly one.
-- The accepted costs' shares are the one and only solution of their pools' simultaneous equations,
-  and so are their amounts with markups, whatever is wrong with the other pools.
-- A cost that can reach a leak or a double charge is never accepted, even if the two cancel out.
-  Nor is one that can reach any other rejected pool.
-- No accepted cost is trapped or inflated without end. Pools that charge only each other are all
-  rejected. And if the pools can be weighted so that no round of charges lowers the weighted money
-  in them, every pool with a positive weight is rejected.
-- A cost is accepted if each pool that it can reach has rules that total exactly 100%, none of which
-  is above 0% with nobody to charge, and their charges settle. Settling means that those pools can be
-  weighted so that each, with its markups, passes on less than its own weight. That this is the same
-  as repeated charges dying away is a standard result, which is tested here but not proved.
+These are proved of the verdicts and figures (see `allocate` in src/allocation.stet, and `Rule` in
+src/plan.stet):
+
+- An accepted cost lands only at companies, each listed once. Leaving markups aside, its shares add
+  up to exactly one.
+- Its shares are exactly what the rules give, with markups and without, whatever is wrong with other
+  pools. They're the only solution of the accepted pools' simultaneous equations.
+- A rule by key is split among its recipients in proportion to their weights, with its markup on
+  each part. If it has any recipients, the parts add up to exactly its share.
+- A cost is rejected if it can reach a leak or a double charge, even if the two cancel out. That
+  includes a rule by key above 0% with nobody to charge.
+- A cost is rejected if it can reach a circle with no exit, or one whose charges never settle.
+- A cost is accepted if each pool that it can reach has no leak or double charge, and those pools'
+  charges settle.
+
+The proofs use a standard test for settling. Charges settle if each pool can be given a positive
+score, so that every round of charges, with its markups, lowers the money in the pools times their
+scores. They never settle if there are scores for which no round lowers it. That this matches what
+happens when charges go round and round is tested, but not proved.
 
 These are proved of the report (see src/report.stet, and `check_file` in src/main.stet):
 
-- Each pool is called accepted or rejected just as it was found to be, and the count of accepted
-  costs is right.
-- An accepted cost's table has a row for each company that bears a share of it, made from that
-  company's name and exact figures, and then a row made from the exact totals.
-- A check exits with 0 or 1 only after printing the whole report, and with 0 only if every cost is
-  accepted. It exits with 1 only if one isn't. That holds with `--splits` too, which prints its
-  working and then the same report. What's in the working is only tested. With `--csv`, it holds of
-  the whole export in place of the report.
-- All of the input goes to the parser. If that reads it without a mistake, the check exits with 0
-  or 1, unless writing the report fails.
+- It gives each cost the verdict above, and its count of accepted costs is right.
+- An accepted cost's table has a row for each company that bears a share, and then the totals. Each
+  row is made from the right name and exact figures. How they're printed is only tested, and so are
+  the "markups add" line and what `--splits` shows.
+- A check exits with 0 only if every cost is accepted, and with 1 only if one isn't. Either way, it
+  has printed the whole report, or with `--csv`, the whole export.
+- The whole file is read. If no mistake is found in it, the check exits with 0 or 1, unless the
+  output can't be written.
 
 These are proved of the export (see src/ledger.stet and src/percents.stet):
 
-- It's the header, and then a row for each company that bears a share of each cost that the report
-  accepts, in the report's order, and nothing else.
-- Each cost's percents total exactly 100.00, and none is as much as 0.01 from the exact share, leaving
-  markups aside. Each is written with two decimal places.
+- After the header, it has a row for each company that bears a share of each accepted cost, in the
+  report's order, and nothing else.
+- Each cost's percents total exactly 100.00. Each has two decimal places, and is less than 0.01 from
+  the exact share, leaving markups aside.
 - They're the nearest figures, with a half rounded up, whenever those total 100.00.
 
-Which figures move otherwise, how the names are written, and what goes to standard error are only
-tested.
+Which figures move when they don't, how the names are written, and what goes to standard error are
+only tested.
 
 Two smaller steps are proved too: looking up names doesn't change the number of rules, and the
-division behind a percentage rounds correctly.
+division behind the report's percentages rounds correctly.
 
 The proofs cover runs that finish, and it isn't proved that every run does. These are checked on
 every run, and would stop it:
