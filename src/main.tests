@@ -73,6 +73,23 @@ test "a damaged file is refused or gets a verdict" (position: u16, new_byte: u8?
     == plan.pools.all(pool => pool.rules.all(rule => rule.target is :to(_)))
 }
 
+// Each of the names of a key, a pool or a company is misspelt in turn, wherever it's written.
+test "no slip in a name goes without a mistake or a message at its line" (seed: u64) {
+  lines = Model(seed, has_keys: true).source().lines()
+  for index, line in lines {
+    for at, letter in line.bytes {
+      if letter is not 'K' | 'P' | 'C' { continue }
+      var slipped = lines.map(text => "{text}")
+      slipped[index] = "{line[..at]}x{line[at..]}"
+      plan = parser.parse(slipped.join("\n")) catch _ { continue }
+
+      // Only a declaration that nothing refers to can be renamed, and that changes no figure.
+      if line.starts_with("pool ") or line.starts_with("company ") { continue }
+      expect report.check(plan, "file").findings.contains("file:{index + 1}: warning: unused key")
+    }
+  }
+}
+
 fn percent(ratio: (Int, Int)) -> Text {
   (above, below) = (i128(ratio.0) * 1_000_000, i128(ratio.1))
   millionths = Int((2 * above + below) / (2 * below))
@@ -187,6 +204,11 @@ fn expect_command_to_match(group: Model) {
 
     expect lines == expected_table(group, pool)
   }
+
+  expect paragraphs.filter(text => text.contains("unused key")).join("\n")
+    == group.unused_keys()
+      .map(((name, line)) => "-:{line}: warning: unused key: no rule charges by {name}")
+      .join("\n")
 
   errors = ran.stdout.count(": error: ").with_noun("error")
   warnings = ran.stdout.count(": warning: ").with_noun("warning")

@@ -193,6 +193,15 @@ pub fn Model.source(self) -> Text {
   text
 }
 
+// The name of each key that no rule has after `by`, and its first line in the source.
+pub fn Model.unused_keys(self) -> List<(Text, Int)> {
+  lines = @source().lines()
+  List.filled_by(@keys.size, number => "K{number}").filter_map(name => {
+    if lines.any(line => line.contains(" by {name} ")) { return none }
+    (name, 1 + try lines.find_where(line => line.starts_with("key {name}:")))
+  })
+}
+
 // A percentage if its decimals end, which the model's do within four places, or else a fraction.
 pub fn written_rate(above: Int, below: Int) -> Text {
   common = above.gcd(below)
