@@ -17,7 +17,8 @@
 4. A cost that can reach a circle with no exit, or one whose markups keep its charges from
    settling, is never accepted, and the circle's rules are named.
 5. A cost that can reach none of those is always accepted, whatever is wrong elsewhere.
-6. Every markup that's applied on top of a markup is pointed out.
+6. Every markup that's applied on top of a markup is pointed out. So is every key that no rule uses,
+   once, and no other key is.
 7. A rule by key charges out exactly its share, however the weights divide, or else no cost that can
    reach it is accepted.
 8. Where every rule has a recipient, verdicts and figures are those of the same rules written out one
@@ -65,8 +66,10 @@
 ### Keys
 - A weight is digits, perhaps with a decimal point between them. `-1`, `5%`, `1/3` and `1,200` are
   mistakes, and so is a missing weight, or a key line with no members.
-- Several lines for one key add members, in file order. A key may share its name with anything else,
-  or go unused. Its members have to be declared even then, and each one that isn't is reported.
+- Several lines for one key add members, in file order. A key may share its name with anything else.
+  Its members have to be declared even if it's unused, and each one that isn't is reported.
+- An unused key is warned of at its first line, unless the file can't be read. Any rule that names it
+  after `by` uses it, even one for 0%, one with nobody to charge, or one whose cost is rejected.
 - A name that's repeated in one key or one `except` is a mistake at the repeat, and is reported with
   the malformed lines. An undeclared key, or an excepted name that isn't in the key, is reported with
   the undeclared names.

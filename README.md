@@ -51,6 +51,9 @@ order. Its share is split exactly among the key's members, in proportion to thei
 markup applies to each part. It leaves out its own pool, the members after `except`, and those of
 weight 0. A pool can blend keys, as in 60% by turnover and 40% by headcount.
 
+A key that no rule charges by gets a warning, since it may be a slip: `key Headcount: DE 10` starts a
+second key, and adds nobody to `headcount`. A slip that spells another key in use isn't caught.
+
 `--splits` shows how each rule by key is split, before the usual report. The shares are of the pool,
 before any markup.
 
@@ -83,6 +86,7 @@ its rules and their lines. A cost is rejected if any part of it can reach an err
 |-|-|
 | markup on markup | A pool marks up charges that already include a markup. |
 | possible double charge | Two or more rules charge one pool to the same recipient, and they aren't all by different keys. |
+| unused key | No rule charges by a key, so its name may be misspelt. |
 
 ## Exporting for the ledger
 
@@ -109,7 +113,7 @@ percent is as much as 0.01 from the exact one.
 
 The proofs begin once the file has been read. Reading it is only tested: its names, its numbers, and
 who each rule by key charges. So is finding and wording the errors and warnings, including which
-rules they name.
+rules they name, apart from finding the unused keys.
 
 These are proved of the verdicts and figures (see `allocate` in src/allocation.stet, and `Rule` in
 src/plan.stet):
@@ -153,8 +157,9 @@ These are proved of the export (see src/ledger.stet and src/percents.stet):
 Which figures move when they don't, how the names are written, and what goes to standard error are
 only tested.
 
-Two smaller steps are proved too: looking up names doesn't change the number of rules, and the
-division behind the report's percentages rounds correctly.
+Three smaller steps are proved too. Looking up names doesn't change the number of rules. The division
+behind the report's percentages rounds correctly. And of the keys that were read, the warnings that
+are found name each one that no rule uses once, and no other. Printing them is only tested.
 
 The proofs cover runs that finish, and it isn't proved that every run does. These are checked on
 every run, and would stop it:

@@ -46,6 +46,7 @@ data Draft {
   keys: Map<Text, WrittenKey> = Map(),
   rules: List<(Int, WrittenRule)> = [],
   account_lines: Map<Text, Int> = Map(),
+  key_lines: Map<Text, Int> = Map(),
   rule_lines: Map<Text, Int> = Map(),
 }
 
@@ -78,6 +79,7 @@ fn Draft.add(edit self, line: Int, statement: Statement) {
       @pools.push(Pool { name, line })
     }
     :key(name, members) => {
+      if not @key_lines.has(name) { @key_lines[name] = line }
       edit key = @keys.get_or_insert(name, Map())
       for (member, weight) in members {
         if key.get(member) is some(first) {
@@ -116,7 +118,8 @@ fn Draft.resolve(self) -> Plan {
   var member_mistakes = List<Mistake>()
   keys = resolve_keys(accounts, @keys, edit member_mistakes)
 
-  var resolved = Plan { pools: @pools, companies: @companies }, mistakes = List<Mistake>()
+  var resolved = Plan { pools: @pools, companies: @companies, key_lines: @key_lines }
+  var mistakes = List<Mistake>()
   for at, (line, written) in @rules {
     invariant rule_count(resolved) + mistakes.size == at
 

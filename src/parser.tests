@@ -169,9 +169,10 @@ fn key_mistakes(lines: Str) -> List<Text> { mistakes_in("pool IT\ncompany UK, Fr
 test "a key may go unused, take several lines, and share its name" {
   name = each("headcount", "IT", "UK", "r", "key", "\"floor area\"")
   rule = "rule r: 100% of IT to UK\n"
+  key_lines = Map<Text, Int>.of_pairs([(name.replace("\"", ""), 4), ("x", 6)])
   expect parse(
     "pool IT\ncompany UK\n{rule}key {name}: UK 1.5\nkey {name}:IT 0  # none\nkey x: UK 1"
-  ) == parse("pool IT\ncompany UK\n{rule}")
+  ) == Plan { ..parse("pool IT\ncompany UK\n{rule}"), key_lines }
 }
 
 test "a malformed weight is reported with its member" {

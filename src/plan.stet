@@ -150,8 +150,8 @@ pub fn Pool.list_charges(self) -> List<Charge> {
   @rules.flat_map(rule => rule.charges)
 }
 
-// What's charged to a company stays there.
-pub data Plan { pools: List<Pool>, companies: List<Text> }
+// What's charged to a company stays there. `key_lines` has each key's name and first line.
+pub data Plan { pools: List<Pool>, companies: List<Text>, key_lines: Map<Text, Int> }
 
 pub fn Plan.is_pool(self, account: Account) -> Bool { account < @pools.size }
 

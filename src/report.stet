@@ -75,7 +75,7 @@ pub fn check(plan: Plan, file: Str) -> Report {
 
   warned = warnings.find(plan)
   for warning in warned {
-    findings.add("{file}:{warning.first_rule().line}: warning: {warning_text(plan, warning)}\n")
+    findings.add("{file}:{warning.line()}: warning: {warning_text(plan, warning)}\n")
   }
 
   accepted = allocated.costs.count(cost => cost is not none)
@@ -223,14 +223,16 @@ fn explain(plan: Plan, problem: Problem) -> Text {
 }
 
 fn warning_text(plan: Plan, warning: Warning) -> Text {
-  pool = plan.name_of(warning.first_rule().from)
   match warning {
     :stacked_markups(above, beneath) =>
-      "markup on markup: {pool} adds a markup in\n{rule_list(plan, above)}"
+      "markup on markup: {plan.name_of(above[0].from)} adds a markup in\n{rule_list(plan, above)}"
         + "  to charges that were already marked up in\n{rule_list(plan, beneath)}"
-    :repeated_charge(recipients, rules) =>
+    :repeated_charge(recipients, rules) => {
+      pool = plan.name_of(rules[0].from)
       "possible double charge: {pool} charges {names_of(plan, recipients)} more than once\n"
         + rule_list(plan, rules)
+    }
+    :unused_key(name, _) => "unused key: no rule charges by {name}\n"
   }
 }
 

@@ -72,16 +72,19 @@ fn expected_error(group: Model, plan: Plan, problem: Problem) -> Text {
   }
 }
 
+fn pool_at(group: Model, line: Int) -> Text { group.name_of(group.rules[line - 1].from) }
+
 fn expected_warning(group: Model, warning: Warning) -> Text {
-  from = group.name_of(group.rules[warning.first_rule().line - 1].from)
   match warning {
     :stacked_markups(above, beneath) =>
-      "markup on markup: {from} adds a markup in\n{listing(group, above)}"
+      "markup on markup: {pool_at(group, warning.line())} adds a markup in\n{listing(group, above)}"
         + "  to charges that were already marked up in\n{listing(group, beneath)}"
     :repeated_charge(recipients, rules) => {
+      from = pool_at(group, warning.line())
       to = recipients.map(account => group.name_of(account)).join(", ")
       "possible double charge: {from} charges {to} more than once\n{listing(group, rules)}"
     }
+    :unused_key(name, _) => "unused key: no rule charges by {name}\n"
   }
 }
 
@@ -95,8 +98,7 @@ test "every error and warning is printed, with all of its pools and rules" {
     }
 
     for warning in warnings.find(plan) {
-      line = warning.first_rule().line
-      expected.add("file:{line}: warning: {expected_warning(group, warning)}\n")
+      expected.add("file:{warning.line()}: warning: {expected_warning(group, warning)}\n")
     }
 
     expect check(plan, "file").findings == expected

@@ -6,19 +6,27 @@ pub type Warning =
   | stacked_markups(above: List<Rule>, beneath: List<Rule>)
   // Rules that charge one pool to the same recipients, which are in the order of their accounts.
   | repeated_charge(recipients: List<Account>, rules: List<Rule>)
+  // A key that no rule charges by, which may be a slip in another key's name.
+  | unused_key(name: Text, line: Int)
 
-// The rule that the warning is reported at.
-pub fn Warning.first_rule(self) -> read Rule {
+// The line that the warning is reported at.
+pub fn Warning.line(self) -> Int {
   match self {
-    :stacked_markups(rules, _) | :repeated_charge(_, rules) => rules[0]
+    :stacked_markups(rules, _) | :repeated_charge(_, rules) => rules[0].line
+    :unused_key(_, line) => line
   }
 }
 
 // Returns every warning, in the order of their lines. On one line, a markup warning comes last.
 pub fn find(plan: Plan) -> List<Warning> {
+  // Each key that no rule uses is pointed out once, at its first line, and no other key is.
+  claim points_out_unused_keys(result, plan)
+
   incoming = rules_by_recipient(plan)
-  var found = List<Warning>()
+  var found = unused_keys(plan)
   for number, pool in plan.pools {
+    invariant points_out_unused_keys(found, plan)
+
     found.append(repeated_charges(pool.rules))
     above = pool.rules.filter(rule => rule.carries_cost() and not rule.markup.is_zero())
     if above.is_empty() { continue }
@@ -26,12 +34,65 @@ pub fn find(plan: Plan) -> List<Warning> {
     if not beneath.is_empty() { found.push(:stacked_markups(above, beneath)) }
   }
 
-  found.sorted_by(warning => warning.first_rule().line)
+  found.sorted_by(warning => warning.line())
+}
+
+spec fn points_out_unused_keys(found: [Warning], plan: Plan) -> Bool {
+  every name: Text {
+    every line: Int {
+      times_named(found, name, line)
+        == if plan.key_lines.get(name) == line and not is_used(plan, name) { 1 } else { 0 }
+    }
+  }
+}
+
+spec fn times_named(found: [Warning], name: Text, line: Int) -> Int {
+  found.count(warning => warning is :unused_key(key, at) and key == name and at == line)
+}
+
+// Any rule counts, even one for 0%, or one with nobody to charge.
+spec fn is_used(plan: Plan, key: Text) -> Bool {
+  any pool in plan.pools {
+    any rule in pool.rules { rule.target is :by_key(split) and split.key == key }
+  }
+}
+
+fn unused_keys(plan: Plan) -> List<Warning> {
+  claim points_out_unused_keys(result, plan)
+
+  var used = Set<Text>()
+  for pool in plan.pools {
+    for rule in pool.rules {
+      if rule.target is :by_key(split) { used.add(split.key) }
+    }
+  }
+
+  prove every name: Text { used.has(name) == is_used(plan, name) }
+
+  var found = List<Warning>()
+  for name, line in plan.key_lines {
+    invariant every key: Text {
+      every at: Int {
+        times_named(found, key, at)
+          == if plan.key_lines.get(key) == at and not used.has(key) and not _rest.has(key) {
+            1
+          } else {
+            0
+          }
+      }
+    }
+
+    if not used.has(name) { found.push(:unused_key(name, line)) }
+  }
+
+  found
 }
 
 // Recipients with the same list of rules share a warning. The warnings go by their first
 // recipients.
 fn repeated_charges(rules: [Rule]) -> List<Warning> {
+  claim every warning in result { warning is :repeated_charge(_, _) }
+
   if rules.size < 2 { return [] }
   var positions = Map<Account, List<Int>>()
   for at, rule in rules {

@@ -8,6 +8,7 @@ fn Warning.written(self) -> Text {
   match self {
     :stacked_markups(above, beneath) => "{names_of(above)} on {names_of(beneath)}"
     :repeated_charge(recipients, repeats) => "repeated {names_of(repeats)} to {recipients}"
+    :unused_key(name, line) => "unused {name} at {line}"
   }
 }
 
@@ -55,7 +56,8 @@ test "blending keys is no double charge, unless a key or a plain rule is repeate
     == ["repeated r1 r2 r3 to [5]"]
   expect warnings_in(["60% of A by j", "30% of A by k", "10% of A by j except Y"], keys)
     == ["repeated r1 r2 r3 to [4]"]
-  expect warnings_in(["60% of A by j except X", "40% of A by j except Y"], keys) == []
+  expect warnings_in(["60% of A by j except X", "40% of A by j except Y"], keys)
+    == ["unused k at 9"]
 }
 
 test "warnings on one line go by their first recipient, with a markup warning last" {
@@ -134,6 +136,9 @@ fn expected_warnings(group: Model) -> List<Text> {
     }
   }
 
+  // The model's keys come after all of its rules.
+  for (name, line) in group.unused_keys() { expected.push("unused {name} at {line}") }
+
   expected
 }
 
@@ -144,13 +149,14 @@ test "the warnings are the model's, in its order, with no rule left out of one" 
   }
 }
 
-test "those plans often blend keys, and often have recipients that share a warning" {
-  var blends = 0, shared = 0
+test "those plans often blend keys, leave one unused, or have recipients that share a warning" {
+  var blends = 0, unused = 0, shared = 0
   for group in many_plans() {
     repeats = group.rules_where(charge => charge.from == 0 and charge.to == group.pool_count())
     if repeats.size > 1 and is_blend(group, repeats) { blends += 1 }
+    if not group.unused_keys().is_empty() { unused += 1 }
     if expected_warnings(group).any(text => text.has(',')) { shared += 1 }
   }
 
-  expect blends > 20 and shared > 200
+  expect blends > 20 and unused > 200 and shared > 200
 }
