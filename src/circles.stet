@@ -3,9 +3,11 @@
 // The library that finds the groups isn't proved, so its answer is checked on every call. Here
 // `links` has, for each pool, the pools that it charges.
 import graph
+import ./pivot_order
 import ./plan { Account, Region }
 
-// `members` has each circle's pools, and `numbers` has each pool's circle.
+// `members` has each circle's pools, in the order to eliminate them. `numbers` has each pool's
+// circle.
 pub data Circles { members: List<List<Account>>, numbers: List<Size> }
 
 pub spec fn is_closed(links: [List<Account>], region: Region) -> Bool {
@@ -63,8 +65,8 @@ pub fn find(links: [List<Account>]) -> Circles {
   members = grouped(numbers, components.count)
   if not are_circles(links, numbers, members) { panic("the graph library finds the circles") }
 
-  // A hub goes last. Eliminating it first would tie each of its pools to all the others.
-  Circles { members: members.map(pools => pools.sorted_by(pool => links[pool].size)), numbers }
+  turns = pivot_order.turns(links, numbers)
+  Circles { members: members.map(pools => pools.sorted_by(pool => turns[pool])), numbers }
 }
 
 fn grouped(numbers: [Size], count: Size) -> List<List<Account>> {
