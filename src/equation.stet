@@ -155,11 +155,16 @@ pub fn Equation.substituted(self, at: Size, other: Equation) -> Equation {
 
   var kept = copy @terms
   replaced = kept.remove(at)
-  terms = scaled(kept, other.whole) + scaled(other.terms, replaced.parts)
-  whole = @whole.mul(other.whole)
+
+  // A circle's solutions have much the same long whole. Cancelling it here is one division, where
+  // multiplying by it would cost every term a long multiplication and two long divisions.
+  times = Fraction(replaced.parts, other.whole)
+  terms = scaled(kept, times.denominator) + scaled(other.terms, times.numerator)
+  whole = @whole.mul(times.denominator)
   prove every values: Values {
     worth(terms, values) - whole.value() * values.at(@pool)
-      == other.whole.value() * @surplus(values) + replaced.parts.value() * other.surplus(values)
+      == times.denominator.value() * @surplus(values)
+        + times.numerator.value() * other.surplus(values)
   }
 
   prove every values: Values {
@@ -170,9 +175,9 @@ pub fn Equation.substituted(self, at: Size, other: Equation) -> Equation {
     )
   } by {
     signs_combine(
-      other.whole.value(),
+      times.denominator.value(),
       @surplus(values),
-      replaced.parts.value(),
+      times.numerator.value(),
       other.surplus(values),
     )
   }
@@ -348,7 +353,9 @@ fn in_lowest_terms(pool: Account, whole: Nat, take terms: List<Term>) -> Equatio
 
   one = Nat.from_u64(1)
   var common = copy whole
-  for term in terms {
+
+  // The pools' terms come first, and often share a long factor that the companies' don't.
+  for term in reverse terms {
     common = term.parts.gcd(common)
     if common == one { return Equation { pool, whole, terms } }
   }
