@@ -7,6 +7,8 @@
 // passes on is worth at least its own value. Each step keeps a pool covered, for all values at
 // once. It also keeps one uncovered, and neither adds a solution nor loses one. What a user relies
 // on follows from those facts, by choosing the values (see allocation.stet).
+part bundles
+
 import big { Nat }
 import ./fraction { Fraction, divide_exactly }
 import ./plan { Account, Charge, go_to }

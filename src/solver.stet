@@ -5,7 +5,7 @@
 part proofs/solver
 
 import ./circles { Circles, has_no_repeats, lists_each_once }
-import ./equation { Equation, Values, mentions }
+import ./equation { Bundles, Equation, Values, mentions }
 import ./fraction { Fraction }
 import ./plan { Account, Region }
 
@@ -171,7 +171,7 @@ pub fn solve(system: [Equation?]) -> Solution {
       }
     }
 
-    pivots = break_circle(rows, members) catch runaway {
+    pivots = pivots_of(rows, members, system.size) catch runaway {
       runaways.push(runaway)
       continue
     }
@@ -231,6 +231,65 @@ fn rows_of(system: [Equation?], members: [Account]) -> List<Equation>? {
   rows
 }
 
+// Does what `break_circle` does, in bundles if that's quicker.
+fn pivots_of(rows: [Equation], members: [Account], pool_count: Size) -> List<Equation> {
+  proved require belong_to(rows, members) and every pool in members { pool < pool_count }
+  claim if succeeds {
+    belong_to(result, members) and is_triangular(result, members, members.size)
+  }
+
+  claim every account: Account {
+    if succeeds and none_mention(rows, account) { none_mention(result, account) }
+  }
+
+  claim every values: Values {
+    if succeeds and each_covered(rows, values) { each_covered(result, values) }
+  }
+
+  claim every values: Values {
+    if succeeds { each_holds(result, values) == each_holds(rows, values) }
+  }
+
+  claim every values: Values {
+    if values.are_weights() and none_covered(rows, values) { succeeds }
+  }
+
+  if not is_wide(rows, members) { return break_circle(rows, members) }
+
+  bundles = Bundles { first: pool_count, exits: rows.map(row => row.exits(members)) }
+  packed = List.filled_by(rows.size, at => bundles.packed(rows[at], at, members))
+  proof packing_keeps_meaning(bundles, packed, rows)
+
+  // The first pass takes the earlier members out of each row, and the second takes the later ones.
+  spec unsolved = packed
+  forward = break_circle(packed, members)
+  proof order_is_ignored(forward)
+  backward = break_circle(forward.reversed(), members.reversed())
+  proof order_is_ignored(backward)
+  solved = backward.reversed()
+  proof both_passes_clear(unsolved, forward, backward, members, bundles)
+
+  pivots = solved.map(row => bundles.unpacked(row))
+  proof packing_keeps_meaning(bundles, solved, pivots)
+  prove every account: Account {
+    if members.has(account) or none_mention(rows, account) { none_mention(pivots, account) }
+  } by {
+    prove not bundles.has_exit_to(account)
+  }
+
+  pivots
+}
+
+// Bundles shorten the rows if those have more exits than the circle has members. But unpacking
+// takes a step for each pair of members, which only pays if many pairs charge each other anyway.
+fn is_wide(rows: [Equation], members: [Account]) -> Bool {
+  inside = Set.of(members)
+  links = rows.sum(row => row.terms.count(term => inside.has(term.account)))
+  exits = rows.sum(row => row.terms.size) - links
+  pairs = members.size * members.size
+  exits > pairs and 4 * links >= pairs
+}
+
 // Rewrites a circle's equations so that each names only later members, and accounts outside it.
 // With no negative rates, a circle settles exactly when each member in turn can be isolated.
 fn break_circle(take rows: List<Equation>, members: [Account]) -> List<Equation> {
@@ -239,9 +298,7 @@ fn break_circle(take rows: List<Equation>, members: [Account]) -> List<Equation>
     belong_to(result, members) and is_triangular(result, members, members.size)
   }
 
-  claim every account: Account {
-    if succeeds and none_mention(old rows, account) { none_mention(result, account) }
-  }
+  claim if succeeds { adds_no_account(result, old rows) }
 
   claim every values: Values {
     if succeeds and each_covered(old rows, values) { each_covered(result, values) }
@@ -252,12 +309,15 @@ fn break_circle(take rows: List<Equation>, members: [Account]) -> List<Equation>
   }
 
   claim every values: Values {
-    if values.are_weights() and none_covered(old rows, values) { succeeds }
+    if values.are_weights() and none_covered(old rows, values) {
+      succeeds and none_covered(result, values)
+    }
   }
 
   for at, pool in members {
     // The members before `at` have been eliminated.
     invariant belong_to(rows, members) and is_triangular(rows, members, at)
+    invariant adds_no_account(rows, old rows)
     invariant every values: Values {
       if none_covered(old rows, values) { none_covered(rows, values) }
     }

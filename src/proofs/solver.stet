@@ -46,6 +46,17 @@ spec fn is_triangular(rows: [Equation], members: [Account], count: Int) -> Bool 
   }
 }
 
+// Each row names only accounts that were in it already, or in a row before it.
+spec fn adds_no_account(rows: [Equation], earlier: [Equation]) -> Bool {
+  rows.size == earlier.size and every at in 0..rows.size {
+    every account: Account {
+      if mentions(rows[at].terms, account) {
+        any from in 0..=at { mentions(earlier[from].terms, account) }
+      }
+    }
+  }
+}
+
 spec fn are_rows_of(rows: [Equation], system: [Equation?], members: [Account]) -> Bool {
   rows.size == members.size and every at in 0..members.size {
     members[at] < system.size and system[members[at]] is some(row) and identical(row, rows[at])
@@ -78,6 +89,45 @@ spec fn adds_only(landings: [Equation?], earlier: [Equation?], pools: [Account])
     } else {
       identical(landings[pool], earlier[pool])
     }
+  }
+}
+
+proof fn packing_keeps_meaning(bundles: Bundles, packed: [Equation], rows: [Equation]) {
+  require packed.size == rows.size
+  require every at in 0..rows.size { bundles.is_packing(packed[at], rows[at]) }
+  claim every values: Values {
+    each_covered(packed, bundles.valued(values)) == each_covered(rows, values)
+      and none_covered(packed, bundles.valued(values)) == none_covered(rows, values)
+      and each_holds(packed, bundles.valued(values)) == each_holds(rows, values)
+  }
+}
+
+proof fn order_is_ignored(rows: [Equation]) {
+  claim every values: Values {
+    each_covered(rows.reversed(), values) == each_covered(rows, values)
+      and none_covered(rows.reversed(), values) == none_covered(rows, values)
+      and each_holds(rows.reversed(), values) == each_holds(rows, values)
+  }
+}
+
+// After a pass in each direction, no row names a member.
+proof fn both_passes_clear(
+  packed: [Equation],
+  forward: [Equation],
+  backward: [Equation],
+  members: [Account],
+  bundles: Bundles,
+) {
+  require every row in packed {
+    every term in row.terms { members.has(term.account) or bundles.has(term.account) }
+  }
+
+  require packed.size == members.size, adds_no_account(forward, packed)
+  require is_triangular(forward, members, members.size),
+    adds_no_account(backward, forward.reversed())
+  require is_triangular(backward, members.reversed(), members.size)
+  claim every row in backward {
+    every term in row.terms { bundles.has(term.account) }
   }
 }
 
