@@ -1,6 +1,7 @@
 // Decides which costs are accepted, and works out where one unit of each finally lands.
 part proofs/allocation
 
+import parallel
 import ./equation { Basis, Equation, Term, Values, charges_cover, mentions, passed_on, rate, worth }
 import ./plan { Account, Charge, Plan, Pool, Region, Rule, go_to, shares_of }
 import ./ratio { Ratio, ratio_of, sum_of }
@@ -74,8 +75,8 @@ pub fn allocate(plan: Plan) -> Allocation {
 
   balanced = balanced_equations(plan)
   marked_up = marked_up_equations(plan)
-  at_cost = solver.solve(balanced)
-  with_markups = solver.solve(marked_up)
+  (at_cost, with_markups) =
+    parallel.both_complete(() => solver.solve(balanced), () => solver.solve(marked_up))
 
   var costs = List<Landing?>()
   for pool in 0..plan.pools.size {
@@ -205,6 +206,9 @@ fn balanced_equations(plan: Plan) -> List<Equation?> {
   claim result.size == plan.pools.size
   claim is_system_of(result, plan, :at_cost)
   claim every pool in 0..result.size { (result[pool] is not none) == is_balanced(plan.pools[pool]) }
+  claim every pool in 0..result.size {
+    result[pool] is none or shares_total_one(plan.pools[pool].charges())
+  }
 
   var system = List<Equation?>()
   for number, pool in plan.pools {

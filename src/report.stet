@@ -1,4 +1,5 @@
 // Checks a plan, and words the outcome: each cost, then what's wrong, and then the verdict.
+import parallel
 import unicode
 import ./allocation { Landing }
 import ./fraction { Fraction }
@@ -55,18 +56,19 @@ pub fn check(plan: Plan, file: Str) -> Report {
   found = problems.find(plan, allocated.runaways)
   causes = problems.causes(plan, found)
 
-  var verdicts = List<Text>()
-  for number, pool in plan.pools {
+  verdicts = parallel.filled_by(plan.pools.size, number => {
+    pool = plan.pools[number]
+
     // The solver and the search for problems reach their verdicts separately.
-    verdicts.push(match (allocated.costs[number], causes[number]) {
+    match (allocated.costs[number], causes[number]) {
       (some(landing), none) => {
         markup = added[number] else panic("an accepted cost has its markups")
         "{pool.name}: accepted\n{landing_table(plan, landing)}{markup_line(markup)}\n"
       }
       (none, some(at)) => "{pool.name}: rejected, because of the {title(found[at].fault)} at line {found[at].line}\n\n"
       else => panic("a cost is rejected exactly when it can reach a problem")
-    })
-  }
+    }
+  })
 
   var findings = ""
   for problem in found {
