@@ -46,6 +46,10 @@ it. Any other `#` begins a comment, and needs a space on each side if it follows
 A **key** lists pools and companies, each with a weight such as `60` or `22.5`, with no commas in it.
 Several lines for one key add members.
 
+**A point is always a decimal point,** so don't put one between thousands. `key k: UK 1.200, FR 800`
+gives UK a weight of 1.2, and so charges it 0.15% and not 60%, with no warning. `--splits` shows each
+weight as it was read.
+
 A rule may say `by KEY` in place of `to NAME`, and then `except` and `plus` if it needs them, in that
 order. Its share is split exactly among the key's members, in proportion to their weights, and its
 markup applies to each part. It leaves out its own pool, the members after `except`, and those of

@@ -679,3 +679,24 @@ test "a file that can't be read gets no warning of an unused key" with scenarios
   stderr = "group.rules:3: error: no pool or company is named \"DE\"\n"
   expect_run("group.rules", rules, CommandResult { exit_code: 2, stderr })
 }
+
+test "a point in a weight is always a decimal point, as --splits shows" with scenarios {
+  rules = "company UK, FR\npool IT\nkey k: UK 1.200, FR 800\nrule it: 100% of IT by k\n"
+  printed = """
+    rule it: 100% of IT by k
+      charged to  weight      share  exact share
+      UK             1.2   ~0.1498%  3/2003
+      FR             800  ~99.8502%  2000/2003
+      (total)      801.2  100.0000%  1
+
+    IT: accepted
+      lands at      share  with markups  exact share
+      UK         ~0.1498%      ~0.1498%  3/2003
+      FR        ~99.8502%     ~99.8502%  2000/2003
+      (total)   100.0000%     100.0000%  1
+
+    1 of 1 cost accepted, 0 errors, 0 warnings
+
+    """
+  expect_run("--splits group.rules", rules, CommandResult { stdout: printed })
+}
