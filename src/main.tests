@@ -700,3 +700,32 @@ test "a point in a weight is always a decimal point, as --splits shows" with sce
     """
   expect_run("--splits group.rules", rules, CommandResult { stdout: printed })
 }
+
+test "pools that blend three keys of real weights are exported" with scenarios {
+  rules = """
+    pool A1
+    key turnover: A1 8019003.47
+    key assets: A1 6015587
+    key headcount: A1 42.1
+    rule t1: 40% of A1 by turnover plus 5%
+    rule a1: 30% of A1 by assets plus 5%
+    rule h1: 30% of A1 by headcount plus 5%
+    pool A2
+    key turnover: A2 31776012.84
+    key assets: A2 23762348
+    key headcount: A2 153.2
+    rule t2: 40% of A2 by turnover plus 5%
+    rule a2: 30% of A2 by assets plus 5%
+    rule h2: 30% of A2 by headcount plus 5%
+    company A3
+    key turnover: A3 71371027.31
+    key assets: A3 53340283
+    key headcount: A3 338.3
+    company A4
+    key turnover: A4 126804048.68
+    key assets: A4 94749392
+    key headcount: A4 597.4
+    """
+  rows = ["A1,A3,36.06", "A1,A4,63.94", "A2,A3,36.06", "A2,A4,63.94"]
+  expect_export(rules, 0, rows, "2 of 2 costs accepted")
+}
