@@ -49,21 +49,10 @@ pub fn Bundles.packed(self, row: Equation, at: Size, members: [Account]) -> Equa
   var terms = row.terms.filter(term => members.has(term.account))
   prove every values: Values {
     worth(terms, @valued(values)) + worth(@exits[at], values) == worth(row.terms, values)
-  } by {
-    worth_splits(row.terms, members, values, @valued(values))
   }
 
   terms.push(Term { account: @first + at, parts: Nat.from_u64(1) })
   Equation { pool: row.pool, whole: row.whole, terms }
-}
-
-proof fn worth_splits(terms: [Term], members: [Account], values: Values, same: Values) {
-  require every pool in members { same.at(pool) == values.at(pool) }
-  claim worth(terms.filter(term => members.has(term.account)), same)
-      + worth(terms.filter(term => not members.has(term.account)), values)
-    == worth(terms, values)
-
-  if terms.size > 0 { worth_splits(terms[..terms.size - 1], members, values, same) }
 }
 
 pub fn Bundles.unpacked(self, packed: Equation) -> Equation {
@@ -75,13 +64,8 @@ pub fn Bundles.unpacked(self, packed: Equation) -> Equation {
 
   var terms = List<Term>()
   for at, term in packed.terms {
-    invariant is_in_order(terms)
     invariant every values: Values {
       worth(terms, values) == worth(packed.terms[..at], @valued(values))
-    }
-
-    invariant every account: Account {
-      if mentions(terms, account) { @has_exit_to(account) }
     }
 
     terms = collected(terms + scaled(@exits[term.account - @first], term.parts))

@@ -400,6 +400,7 @@ spec fn combines(sum: Int, first: Int, second: Int) -> Bool {
     and (second != 0 or (sum == 0) == (first == 0))
 }
 
+// Why a substitution keeps a pool covered, or uncovered: neither multiplier is negative.
 proof fn signs_combine(first_times: Int, first: Int, second_times: Int, second: Int) {
   require first_times > 0, second_times >= 0
   claim combines(first_times * first + second_times * second, first, second)

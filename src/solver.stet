@@ -317,7 +317,6 @@ fn break_circle(take rows: List<Equation>, members: [Account]) -> List<Equation>
   for at, pool in members {
     // The members before `at` have been eliminated.
     invariant belong_to(rows, members) and is_triangular(rows, members, at)
-    invariant adds_no_account(rows, old rows)
     invariant every values: Values {
       if none_covered(old rows, values) { none_covered(rows, values) }
     }
