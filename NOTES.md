@@ -1,12 +1,7 @@
 # Notes
 
 ## Open questions
-1. Is it right that `--csv` moves a percent by 0.01 where that's needed to total 100.00? The ticket
-   rounds each one as the report does, but three thirds would then be 99.99% and six sixths 100.02%.
-   The ledger spreads real costs by them, so that would be a leak or a double charge, against rule 1.
-   The rule is kept, and thirds are exported as 33.34, 33.33 and 33.33. See "The export" below.
-2. Does anybody open the export in a spreadsheet? Names are written as declared, so a spreadsheet
-   would take one that begins with `=`, `+`, `-` or `@` for a formula.
+None.
 
 ## Rules that must always hold
 1. Leaving markups aside, the final shares of every accepted cost add up to exactly one. In the
@@ -61,7 +56,8 @@
 - Percentages in the tables have four decimal places, and a half rounds up. A pool's total in an
   error is never rounded.
 - A runaway circle's "at least N%" is a part of what enters the pool that it names, and is rounded
-  down. More may come back by routes that it leaves out.
+  down. More may come back by routes that it leaves out. Which pool it names can depend on the order
+  in which the pools are declared.
 
 ### Keys
 - A weight is digits, perhaps with a decimal point between them. `-1`, `5%`, `1/3` and `1,200` are
@@ -94,6 +90,7 @@
   100.00. Otherwise as few as possible are rounded the other way: those that were nearest to halfway.
   Among equals, the earlier row gets the higher figure. No message says that this was done.
 - A company in a cost's table has a row even if its percent is `0.00`, or its name is `(total)`.
+- Names are exported as declared, even one that begins with `=`, since the ledger matches them exactly.
 - The errors, warnings and last line are printed after the rows. The lines that say which error
   rejected a cost, and what its markups add, aren't printed at all.
 - If the rows can't be written, that's all that's reported, and the exit code is 3. If standard error

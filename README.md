@@ -187,22 +187,41 @@ it checks:
   listed are billed anything
 - the export as it's printed, and that standard error then has the report's errors, warnings and
   last line
+- that each unused key's warning is printed, at the key's first line
 - that each rule is read as it was written, in any order and layout
 
 Short names are tried with and without their quotes, to check that forgetting them never changes what
 a file means, unless the name has a comma, or a `#` that stands by itself. Examples check other
 malformed files, and the wording of the report.
 
+Speed is only tested. Tiers of many shapes are checked for how much work they take, and scripts run
+large groups against limits on time. slow/blend.sh has the largest, which `stet test` doesn't run.
+
 ## Size
 
-There are no limits, but exact fractions grow long in large circles. 1,000 pools that charge 200
-companies and a circle of 20 take about 2 seconds. 100 pools that all charge each other and 100
-companies take about 10, and 140 of each take about 45.
+There are no limits, but exact fractions grow long in large circles. These times are from a machine
+with four cores. On one core, the blended groups take about twice as long.
+
+| Group | Seconds |
+|-|-|
+| 1,000 pools that charge 200 companies and a circle of 20 | 1.5 |
+| 100 pools that all charge each other and 100 companies | 1.5 |
+| 140 of each | 6 |
+| 592 pools in tiers, whose cost centres charge back to 8 service pools, in any order of lines | 0.2 |
+| 1,120 pools in tiers, with 10 service pools | 0.5 |
+| 60 pools that charge each other and 300 companies by a blend of three keys, with markups | 3.5 |
+| The same with 1,000 companies | 7.5 |
+| The same with 100 pools and 100 companies | 20 |
+
+What's still slow is a large circle in which every pool charges every other by long weights, such as
+8019003.47. Its time grows with about the fourth power of the number of pools, and each key in a blend
+makes the fractions longer. With 60 pools and three keys they have about 1,700 digits, so the report
+for 1,000 companies is 225 MB, and needs 900 MB of memory.
 
 A rule by key takes about as long as its parts would if they were written out one by one. A key of
 100,000 companies takes under a second. `--csv` takes about as long as the report.
 
 Even with short fractions, time grows with the square of a circle's size, and of the number of pools
-that one pool charges. A ring of 50,000 takes about 7 seconds, and one pool that charges 16,000 takes
-about 8. The warnings can grow that way too: if 1,000 pools each add a markup to a hub that charges
+that one pool charges. A ring of 50,000 takes about 10 seconds, and one pool that charges 16,000 takes
+about 9. The warnings can grow that way too: if 1,000 pools each add a markup to a hub that charges
 them all, the report is 50 MB.
