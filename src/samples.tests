@@ -1,6 +1,10 @@
-// Plans for the tests.
+// Rules and plans that several files of tests use.
 import ./parser
 import ./plan { Plan }
+
+pub const group_rules: Str = embed "../examples/group.rules"
+pub const keys_rules: Str = embed "../examples/keys.rules"
+pub const faults_rules: Str = embed "../examples/faults.rules"
 
 // A, B, C and D are accounts 0 to 3, and X and Y are 4 and 5. The rules are named r1, r2 and so on,
 // after their lines. A pool that's given no rules charges everything to Y.
