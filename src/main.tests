@@ -32,6 +32,38 @@ test "a rejected cost exits with 1, and the sound ones are still shown" with sce
   })
 }
 
+test "a file that was saved on Windows is read from standard input" with scenarios {
+  lines = [
+    "\u{feff}# Saved on Windows",
+    "rule it-hr: 1/4 of IT to HR",
+    "rule it-uk: 75% of IT to UK  # most of it",
+    "rule hr-it: 1/5 of HR to IT",
+    "rule hr-fr: 80% of HR to France plus 5%",
+    "",
+    "pool IT, HR",
+    "company UK, France",
+  ]
+  printed = """
+    IT: accepted
+      lands at      share  with markups  exact share
+      UK        ~78.9474%     ~78.9474%  15/19
+      France    ~21.0526%     ~22.1053%  4/19
+      (total)   100.0000%    ~101.0526%  1
+
+    HR: accepted
+      lands at      share  with markups  exact share
+      UK        ~15.7895%     ~15.7895%  3/19
+      France    ~84.2105%     ~88.4211%  16/19
+      (total)   100.0000%    ~104.2105%  1
+
+    2 of 2 costs accepted, 0 errors, 0 warnings
+
+    """
+  with_tool(() => {
+    expect run_command("-", input: lines.join("\r\n")) == CommandResult { stdout: printed }
+  })
+}
+
 test "input that can't be read exits with 2, and gives no verdict" with scenarios {
   with_tool(() => {
     expect run_command("x")
@@ -42,6 +74,21 @@ test "input that can't be read exits with 2, and gives no verdict" with scenario
     expect run_command("-", input: "pool IT\nrule a: 100% of IT to UK")
       == CommandResult { exit_code: 2, stderr: "-:2: error: no pool or company is named \"UK\"\n" }
     expect run_command("").exit_code == 2
+  })
+}
+
+test "a name that a # could cut short, or a file with no pools, exits with 2" with scenarios {
+  (rules, message) = each(
+    (
+      "company Shop, \"Shop #2\"\npool IT\nrule it: 100% of IT to Shop #2 plus 5%\n",
+      "3: error: put quotes around a name that has a # in it, or a space on each side of a comment's #",
+    ),
+    ("# Rules to follow\ncompany UK\n", "1: error: there are no pools to check"),
+  )
+  with_tool(() => {
+    write_file("group.rules", rules)
+    expect run_command("group.rules")
+      == CommandResult { exit_code: 2, stderr: "group.rules:{message}\n" }
   })
 }
 

@@ -56,6 +56,22 @@ test "three thirds are exported as 100.00 in all" with scenarios {
   expect_export(rules, 0, ["IT,UK,33.34", "IT,France,33.33", "IT,Spain,33.33"], "accepted")
 }
 
+test "among equal shares, the companies declared first get more" with scenarios {
+  rules = """
+    company A, B, C, D, E, F
+    pool IT, HR
+    key three: C 1, B 1, A 1
+    key six: A 1, B 1, C 1, D 1, E 1, F 1
+    rule it: 100% of IT by three
+    rule hr: 100% of HR by six
+    """
+  rows = [
+    "IT,A,33.34", "IT,B,33.33", "IT,C,33.33", "HR,A,16.67", "HR,B,16.67", "HR,C,16.67",
+    "HR,D,16.67", "HR,E,16.66", "HR,F,16.66",
+  ]
+  expect_export(rules, 0, rows, "2 of 2 costs accepted")
+}
+
 test "a rejected cost has no rows" with scenarios {
   rules = """
     company UK, France

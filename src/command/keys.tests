@@ -37,6 +37,43 @@ test "pools that are shared by one key charge each other" with scenarios {
   expect_run("group.rules", rules, CommandResult { stdout: printed })
 }
 
+test "a circle by key charges a pool outside it, which adds a markup" with scenarios {
+  rules = """
+    company UK, France, Spain
+    pool IT, HR, Legal
+    key staff: IT 2, HR 2, Legal 1, UK 4, France 2, Spain 1
+    rule it: 100% of IT by staff
+    rule hr: 100% of HR by staff
+    rule legal-uk: 50% of Legal to UK plus 10%
+    rule legal-es: 50% of Legal to Spain
+    """
+  printed = """
+    IT: accepted
+      lands at      share  with markups  exact share
+      UK         56.2500%      56.8750%  9/16
+      France     25.0000%      25.0000%  1/4
+      Spain      18.7500%      18.7500%  3/16
+      (total)   100.0000%     100.6250%  1
+
+    HR: accepted
+      lands at      share  with markups  exact share
+      UK         56.2500%      56.8750%  9/16
+      France     25.0000%      25.0000%  1/4
+      Spain      18.7500%      18.7500%  3/16
+      (total)   100.0000%     100.6250%  1
+
+    Legal: accepted
+      lands at      share  with markups  exact share
+      UK         50.0000%      55.0000%  1/2
+      Spain      50.0000%      50.0000%  1/2
+      (total)   100.0000%     105.0000%  1
+
+    3 of 3 costs accepted, 0 errors, 0 warnings
+
+    """
+  expect_run("group.rules", rules, CommandResult { stdout: printed })
+}
+
 test "circles by key are rejected, with each rule shown once" with scenarios {
   rules = """
     company UK
