@@ -2,10 +2,11 @@
 part proofs/allocation
 
 import parallel
+import ./elimination { Runaway }
 import ./equation { Basis, Equation, Term, Values, charges_cover, mentions, passed_on, rate, worth }
 import ./plan { Account, Charge, Plan, Pool, Region, Rule, go_to, shares_of }
 import ./ratio { Ratio, ratio_of, sum_of }
-import ./solver { Runaway, all_covered, is_numbered, names_no_pool }
+import ./solver { all_covered, is_numbered, names_no_pool }
 
 // Where one unit of a pool's own cost finally lands.
 pub data Landing { at_cost: Equation, with_markups: Equation }

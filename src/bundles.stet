@@ -1,47 +1,81 @@
-// Lets a circle be solved without carrying all that it charges outside itself through each step.
+// Solves a wide circle, which is one whose members charge each other and many accounts outside it,
+// without carrying all of those exits through each step.
 //
-// Each member's charges out of the circle are packed into one term, for a stand-in account that's
-// called a bundle. Once no row names a member, the bundles are unpacked. That only multiplies long
-// numbers by the rules' own short ones.
-part of equation
+// Each member's exits are packed into one term, for a stand-in account that's called a bundle. Once
+// no row names a member, the bundles are unpacked. That only multiplies long numbers by the rules'
+// own short ones.
+part proofs/bundles
+
+import big { Nat }
+import ./elimination {
+  adds_no_account, belong_to, break_circle, each_covered, each_holds, is_triangular, none_covered,
+  none_mention, restates,
+}
+import ./equation { Equation, Term, Values, collected, in_lowest_terms, mentions, scaled, worth }
+import ./plan { Account }
 
 // Account `first + at` stands for the terms in `exits[at]`. The members all come before `first`.
-pub data Bundles { first: Account, exits: List<List<Term>> }
+data Bundles { first: Account, exits: List<List<Term>> }
 
-// The same values for the members, with each bundle worth what's in it.
-pub spec fn Bundles.valued(self, values: Values) -> Values {
-  claim every account in 0..@first { result.at(account) == values.at(account) }
-  claim every at, terms in @exits { result.at(@first + at) == worth(terms, values) }
-  claim if values.are_weights() { result.are_weights() }
+// Unpacking takes a step for each pair of members, even those with no link. This keeps that within
+// a few steps for each link that plain elimination would have to take out anyway, and so rules out
+// long rings and tiers. It's a rule of thumb, and only affects the time.
+const max_pairs_per_link = 4
 
-  Values {
-    listed: range_list(0, @first).map(account => values.at(account))
-      + @exits.map(terms => worth(terms, values)),
-    others: 0,
-  }
+// Whether bundles are likely to be quicker. They give each row up to a term for each member, so
+// they only shorten rows that have more exits than that.
+pub fn is_wide(rows: [Equation], members: [Account]) -> Bool {
+  inside = Set.of(members)
+  links = rows.sum(row => row.terms.count(term => inside.has(term.account)))
+  exits = rows.sum(row => row.terms.size) - links
+  pairs = members.size * members.size
+  exits > pairs and pairs <= max_pairs_per_link * links
 }
 
-// Whether `packed` says just what `row` does.
-pub spec fn Bundles.is_packing(self, packed: Equation, row: Equation) -> Bool {
-  packed.pool == row.pool and every values: Values {
-    packed.is_covered(@valued(values)) == row.is_covered(values)
-      and packed.holds(@valued(values)) == row.holds(values)
+// Returns each member's equation in terms of accounts outside the circle alone, or fails with a
+// Runaway.
+pub fn solve(rows: [Equation], members: [Account], pool_count: Size) -> List<Equation> {
+  proved require belong_to(rows, members) and every pool in members { pool < pool_count }
+  claim if succeeds { belong_to(result, members) and restates(result, rows) }
+  claim every pool in members {
+    if succeeds { none_mention(result, pool) }
   }
-}
 
-pub spec fn Bundles.has(self, account: Int) -> Bool { @first <= account < @first + @exits.size }
+  claim every values: Values {
+    if values.are_weights() and none_covered(rows, values) { succeeds }
+  }
 
-pub spec fn Bundles.has_exit_to(self, account: Int) -> Bool {
-  any terms in @exits { mentions(terms, account) }
+  bundles = Bundles { first: pool_count, exits: rows.map(row => exits_of(row, members)) }
+  packed = List.filled_by(rows.size, at => bundles.packed(rows[at], at, members))
+  proof packing_keeps_meaning(bundles, packed, rows)
+
+  // The first pass takes the earlier members out of each row, and the second takes the later ones.
+  spec unsolved = packed
+  forward = break_circle(packed, members)
+  proof order_is_ignored(forward)
+  backward = break_circle(forward.reversed(), members.reversed())
+  proof order_is_ignored(backward)
+  solved = backward.reversed()
+  proof both_passes_clear(unsolved, forward, backward, members, bundles)
+
+  unpacked = solved.map(row => bundles.unpacked(row))
+  proof packing_keeps_meaning(bundles, solved, unpacked)
+  prove every account: Account {
+    if members.has(account) or none_mention(rows, account) { none_mention(unpacked, account) }
+  } by {
+    prove not bundles.has_exit_to(account)
+  }
+
+  unpacked
 }
 
 // The terms for accounts outside the circle.
-pub fn Equation.exits(self, members: [Account]) -> List<Term> {
-  @terms.filter(term => not members.has(term.account))
+fn exits_of(row: Equation, members: [Account]) -> List<Term> {
+  row.terms.filter(term => not members.has(term.account))
 }
 
-pub fn Bundles.packed(self, row: Equation, at: Size, members: [Account]) -> Equation {
-  proved require at < @exits.size and identical(@exits[at], row.exits(members))
+fn Bundles.packed(self, row: Equation, at: Size, members: [Account]) -> Equation {
+  proved require at < @exits.size and identical(@exits[at], exits_of(row, members))
   proved require row.pool < @first and every pool in members { pool < @first }
   claim @is_packing(result, row)
   claim every term in result.terms { members.has(term.account) or @has(term.account) }
@@ -52,10 +86,10 @@ pub fn Bundles.packed(self, row: Equation, at: Size, members: [Account]) -> Equa
   }
 
   terms.push(Term { account: @first + at, parts: Nat.from_u64(1) })
-  Equation { pool: row.pool, whole: row.whole, terms }
+  in_lowest_terms(row.pool, row.whole, terms)
 }
 
-pub fn Bundles.unpacked(self, packed: Equation) -> Equation {
+fn Bundles.unpacked(self, packed: Equation) -> Equation {
   proved require packed.pool < @first and every term in packed.terms { @has(term.account) }
   claim @is_packing(packed, result)
   claim every account: Account {

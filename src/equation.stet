@@ -7,8 +7,6 @@
 // passes on is worth at least its own value. Each step keeps a pool covered, for all values at
 // once. It also keeps one uncovered, and neither adds a solution nor loses one. What a user relies
 // on follows from those facts, by choosing the values (see allocation.stet).
-part bundles
-
 import big { Nat }
 import ./fraction { Fraction, divide_exactly }
 import ./plan { Account, Charge, go_to }
@@ -294,7 +292,7 @@ fn common_denominator(charges: [Charge], basis: Basis) -> Nat {
   common
 }
 
-fn scaled(terms: [Term], factor: Nat) -> List<Term> {
+pub fn scaled(terms: [Term], factor: Nat) -> List<Term> {
   claim result.size == terms.size
   claim every i in 0..terms.size { result[i].account == terms[i].account }
   claim every values: Values {
@@ -314,7 +312,7 @@ fn scaled(terms: [Term], factor: Nat) -> List<Term> {
 }
 
 // Sorts the terms, and adds together those for the same account.
-fn collected(take terms: List<Term>) -> List<Term> {
+pub fn collected(take terms: List<Term>) -> List<Term> {
   claim is_in_order(result)
   claim every account: Account { mentions(result, account) == mentions(old terms, account) }
   claim every values: Values { worth(result, values) == worth(old terms, values) }
@@ -338,7 +336,7 @@ fn collected(take terms: List<Term>) -> List<Term> {
 }
 
 // Without this, the numbers would double in length with each pool of a circle.
-fn in_lowest_terms(pool: Account, whole: Nat, take terms: List<Term>) -> Equation {
+pub fn in_lowest_terms(pool: Account, whole: Nat, take terms: List<Term>) -> Equation {
   proved require whole.value() > 0 and is_in_order(terms)
   claim result.pool == pool
   claim every account: Account {

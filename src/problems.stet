@@ -1,8 +1,8 @@
 // Locates what gets a cost rejected: leaks, double charges, and circles that trap or inflate money.
 import graph
+import ./elimination { Runaway }
 import ./fraction { Fraction }
 import ./plan { Account, Plan, Rule }
-import ./solver { Runaway }
 
 // Pools that can all reach each other, and the rules that charge between them, in the file's order.
 pub data Circle { pools: List<Account>, rules: List<Rule> }

@@ -1,4 +1,5 @@
 import random
+import ./fraction { Fraction }
 import ./parser
 
 // A, B and C are accounts 0 to 2, and X and Y are 3 and 4. A pool with no rules is left out.
@@ -86,16 +87,16 @@ test "bundles change no figure, and no runaway" (seed: u64) {
   var rng = random.new(seed)
   members = List.filled_by(each(2..=6), pool => Account(pool))
   rows = wide_circle(edit rng, members.map(_ => [0, 5, 900][rng.below(3)]))
-  expect is_wide(rows, members)
+  expect bundles.is_wide(rows, members)
 
   plain = break_circle(rows, members) catch runaway {
-    expect pivots_of(rows, members, members.size + 1) fails Runaway(found) and found == runaway
+    expect bundles.solve(rows, members, members.size + 1) fails Runaway(found) and found == runaway
     return
   }
 
   var landings = List<Equation?>.filled(members.size, none)
   substitute_back(edit landings, plain, members)
-  for pool, row in pivots_of(rows, members, members.size + 1) {
+  for pool, row in bundles.solve(rows, members, members.size + 1) {
     for account in 0..members.size + 9 {
       expect landings[pool]?.share_of(account) == row.share_of(account)
     }
@@ -113,5 +114,5 @@ test "a ring isn't put in bundles, however many companies it charges" {
   pools = parser.parse(text).pools
   members = List.filled_by(20, pool => Account(pool))
   rows = members.map(pool => Equation.of(pool, pools[pool].list_charges(), :at_cost))
-  expect not is_wide(rows, members)
+  expect not bundles.is_wide(rows, members)
 }
