@@ -17,9 +17,9 @@ import ./plan { Account }
 // Account `first + at` stands for the terms in `exits[at]`. The members all come before `first`.
 data Bundles { first: Account, exits: List<List<Term>> }
 
-// Unpacking takes a step for each pair of members, even those with no link. This keeps that within
-// a few steps for each link that plain elimination would have to take out anyway, and so rules out
-// long rings and tiers. It's a rule of thumb, and only affects the time.
+// Unpacking takes a step for each pair of members, even those with no link, so it only pays if many
+// are linked. In circles of 64 and 128 pools that charged 200 companies, the two ways took about as
+// long with one pair in 4 linked. With one in 16, bundles took over twice as long.
 const max_pairs_per_link = 4
 
 // Whether bundles are likely to be quicker. They give each row up to a term for each member, so
