@@ -1,26 +1,24 @@
 // Writes the accepted costs' final shares as the CSV that the group's ledger imports.
-import ./allocation { Landing }
+import ./checker { Verdict, all_add_up }
 import ./equation { Equation }
 import ./percents
 import ./plan { Plan }
 
-// `costs` has an item for each pool, which is none if its cost is rejected.
-pub fn export(plan: Plan, costs: [Landing?]) -> Text {
-  proved require every cost in costs {
-    if cost is some(landing) { landing.at_cost.adds_up() }
-  }
+// `verdicts` has an item for each pool.
+pub fn export(plan: Plan, verdicts: [Verdict]) -> Text {
+  proved require all_add_up(verdicts)
 
   // After the header come the accepted costs' rows, in order and without markups, and nothing else.
   claim result.bytes
     == "cost,company,percent\n".bytes
-      + range_list(0, costs.size).flat_map(number => match costs[number] {
-        some(landing) => rows(plan, plan.pools[number].name, landing.at_cost).join("").bytes
-        none => []
+      + range_list(0, verdicts.size).flat_map(number => match verdicts[number] {
+        :accepted(landing, _) => rows(plan, plan.pools[number].name, landing.at_cost).join("").bytes
+        :rejected(_) => []
       })
 
   var text = "cost,company,percent\n"
-  for number, cost in costs {
-    landing = cost else continue
+  for number, verdict in verdicts {
+    :accepted(landing, _) = verdict else continue
     text.add(rows(plan, plan.pools[number].name, landing.at_cost).join(""))
   }
 

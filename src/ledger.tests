@@ -5,7 +5,7 @@ import ./parser
 
 fn exported(rules: Str) -> Text {
   plan = parser.parse(rules)
-  export(plan, allocation.allocate(plan).costs)
+  export(plan, checker.check(plan).verdicts)
 }
 
 fn rules_naming(name: Str) -> Text {

@@ -2,6 +2,7 @@
 import cli
 import io
 import printf
+import ./checker
 import ./ledger
 import ./parser
 import ./report
@@ -51,7 +52,7 @@ fn check_file(options: Options) -> u8 {
     last io.Reader.read_all(_, _) returned input and parsed.bytes == input
   }
 
-  claim before report.check(checked, _) {
+  claim before checker.check(checked) {
     last parser.parse(_) returned read and identical(read, checked)
   }
 
@@ -59,26 +60,32 @@ fn check_file(options: Options) -> u8 {
     last parser.parse(_) returned read and identical(read, shown)
   }
 
-  // The export is of that plan, and of the very costs that the report accepts or rejects.
-  claim before ledger.export(shown, costs) {
-    last report.check(planned, _) returned checked
+  // The report and the export are of that plan, and of the very verdicts that the check gave.
+  claim before report.text(shown, outcome, _) {
+    last checker.check(planned) returned checked
       and identical(planned, shown)
-      and identical(checked.costs, costs)
+      and identical(checked, outcome)
+  }
+
+  claim before ledger.export(shown, verdicts) {
+    last checker.check(planned) returned checked
+      and identical(planned, shown)
+      and identical(checked.verdicts, verdicts)
   }
 
   // It only exits with 0 or 1 after printing the whole report or export, and with 0 only if that
   // accepts all.
   claim if result <= 1 {
-    any report.check(_, _) returned checked {
-      (result == 0) == checked.is_accepted
+    any checker.check(_) returned checked {
+      (result == 0) == (every verdict in checked.verdicts { verdict is :accepted(_, _) })
         and if options.csv {
           any ledger.export(_, _) returned rows { io.printed() == rows.bytes }
         } else if options.splits {
           any report.splits(_) returned working {
-            io.printed() == working.bytes + checked.text().bytes
+            any report.text(_, _, _) returned whole { io.printed() == working.bytes + whole.bytes }
           }
         } else {
-          io.printed() == checked.text().bytes
+          any report.text(_, _, _) returned whole { io.printed() == whole.bytes }
         }
     }
   }
@@ -104,13 +111,13 @@ fn check_file(options: Options) -> u8 {
     return bad_input_code
   }
 
-  outcome = report.check(plan, file)
+  outcome = checker.check(plan)
   text = if options.csv {
-    ledger.export(plan, outcome.costs)
+    ledger.export(plan, outcome.verdicts)
   } else if options.splits {
-    report.splits(plan) + outcome.text()
+    report.splits(plan) + report.text(plan, outcome, file)
   } else {
-    outcome.text()
+    report.text(plan, outcome, file)
   }
 
   io.with_stdout(add => add(text)) catch e {
@@ -119,8 +126,8 @@ fn check_file(options: Options) -> u8 {
 
   // print_error ends the last line itself.
   if options.csv {
-    io.print_error(outcome.findings + outcome.summary.trim_suffix("\n"))
+    io.print_error(report.findings(plan, outcome, file) + report.summary(outcome).trim_suffix("\n"))
   }
 
-  if outcome.is_accepted { 0 } else { rejected_code }
+  if outcome.accepts_all() { 0 } else { rejected_code }
 }

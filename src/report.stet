@@ -1,97 +1,75 @@
-// Checks a plan, and words the outcome: each cost, then what's wrong, and then the verdict.
+// Words the outcome of a check: each cost, then what's wrong, and then the counts.
 import parallel
 import unicode
 import ./allocation { Landing }
+import ./checker { Outcome }
 import ./fraction { Fraction }
 import ./markups { Markup }
 import ./plan { Account, Plan, Rule, Split, Target }
 import ./problems { Fault, Problem }
 import ./warnings { Warning }
 
-// `verdicts` has a paragraph for each of `costs`, and `findings` has the errors and warnings.
-pub data Report {
-  costs: List<Landing?>,
-  verdicts: List<Text>,
-  findings: Text,
-  summary: Text,
-  is_accepted: Bool,
+// The whole report. `file` is what the messages call the file that the plan came from.
+pub fn text(plan: Plan, outcome: Outcome, file: Str) -> Text {
+  claim result
+    == verdicts(plan, outcome).join("").bytes + findings(plan, outcome, file) + summary(outcome)
+
+  "{verdicts(plan, outcome).join("")}{findings(plan, outcome, file)}{summary(outcome)}"
 }
 
-pub fn Report.text(self) -> Text {
-  claim result == @verdicts.join("") + @findings + @summary
-
-  "{@verdicts.join("")}{@findings}{@summary}"
-}
-
-// `file` is what the messages call the file that the plan came from.
-pub fn check(plan: Plan, file: Str) -> Report {
-  spec costs = allocation.allocate(plan).costs
-
-  claim identical(result.costs, costs)
-  claim every cost in result.costs {
-    if cost is some(landing) { landing.at_cost.adds_up() }
-  }
-
+// A paragraph for each cost.
+fn verdicts(plan: Plan, outcome: Outcome) -> List<Text> {
   // Each pool gets its own verdict, in order, and if that's "accepted", its own table.
-  claim result.verdicts.size == plan.pools.size
+  claim result.size == plan.pools.size
   claim every number, pool in plan.pools {
-    match costs[number] {
-      some(landing) => result.verdicts[number].starts_with(
+    match outcome.verdicts[number] {
+      :accepted(landing, _) => result[number].starts_with(
         "{pool.name}: accepted\n".bytes + landing_table(plan, landing).bytes
       )
-      none => result.verdicts[number].starts_with("{pool.name}: rejected, ")
+      :rejected(_) => result[number].starts_with("{pool.name}: rejected, ")
     }
   }
 
-  claim result.summary.starts_with(
-    decimal_with_commas(costs.count(cost => cost is not none))
-      + " of "
-      + decimal_with_commas(costs.size)
-      + " cost"
-  )
-  claim result.is_accepted == every cost in costs { cost is not none }
-
-  allocated = allocation.allocate(plan)
-  added = markups.split(plan, allocated.costs)
-  found = problems.find(plan, allocated.runaways)
-  causes = problems.causes(plan, found)
-
-  verdicts = parallel.filled_by(plan.pools.size, number => {
+  parallel.filled_by(plan.pools.size, number => {
     pool = plan.pools[number]
-
-    // The solver and the search for problems reach their verdicts separately.
-    match (allocated.costs[number], causes[number]) {
-      (some(landing), none) => {
-        markup = added[number] else panic("an accepted cost has its markups")
+    match outcome.verdicts[number] {
+      :accepted(landing, markup) =>
         "{pool.name}: accepted\n{landing_table(plan, landing)}{markup_line(markup)}\n"
+      :rejected(cause) => {
+        error = outcome.errors[cause]
+        "{pool.name}: rejected, because of the {title(error.fault)} at line {error.line}\n\n"
       }
-      (none, some(at)) => "{pool.name}: rejected, because of the {title(found[at].fault)} at line {found[at].line}\n\n"
-      else => panic("a cost is rejected exactly when it can reach a problem")
     }
   })
+}
 
-  var findings = ""
-  for problem in found {
-    findings.add("{file}:{problem.line}: error: {title(problem.fault)}: {explain(plan, problem)}\n")
+// A paragraph for each error, and then for each warning.
+pub fn findings(plan: Plan, outcome: Outcome, file: Str) -> Text {
+  var found = ""
+  for error in outcome.errors {
+    found.add("{file}:{error.line}: error: {title(error.fault)}: {explain(plan, error)}\n")
   }
 
-  warned = warnings.find(plan)
-  for warning in warned {
-    findings.add("{file}:{warning.line()}: warning: {warning_text(plan, warning)}\n")
+  for warning in outcome.warnings {
+    found.add("{file}:{warning.line()}: warning: {warning_text(plan, warning)}\n")
   }
 
-  accepted = allocated.costs.count(cost => cost is not none)
-  var summary =
-    "{accepted.with_commas()} of {plan.pools.size.with_noun("cost", "costs")} accepted, "
-  summary.add("{found.size.with_noun("error", "errors")}, ")
-  summary.add("{warned.size.with_noun("warning", "warnings")}\n")
-  Report {
-    costs: allocated.costs,
-    verdicts,
-    findings,
-    summary,
-    is_accepted: accepted == plan.pools.size,
-  }
+  found
+}
+
+// The report's last line.
+pub fn summary(outcome: Outcome) -> Text {
+  claim result.starts_with(
+    decimal_with_commas(outcome.verdicts.count(verdict => verdict is :accepted(_, _)))
+      + " of "
+      + decimal_with_commas(outcome.verdicts.size)
+      + " cost"
+  )
+
+  costs = outcome.verdicts.size.with_noun("cost", "costs")
+  errors = outcome.errors.size.with_noun("error", "errors")
+  warned = outcome.warnings.size.with_noun("warning", "warnings")
+  "{outcome.accepted_count().with_commas()} of {costs} accepted, {errors}, {warned}\n"
 }
 
 // A line of an accepted cost's table, before it's rounded.
@@ -160,13 +138,13 @@ fn markup_line(markup: Markup) -> Text {
 
 // Shows how each rule by key is split, in the file's order.
 pub fn splits(plan: Plan) -> Text {
-  var text = ""
+  var shown = ""
   for rule in plan.pools.flat_map(pool => pool.rules).sorted_by(rule => rule.line) {
     :by_key(split) = rule.target else continue
-    text.add("{rule_text(plan, rule)}\n{split_table(plan, rule, split)}\n")
+    shown.add("{rule_text(plan, rule)}\n{split_table(plan, rule, split)}\n")
   }
 
-  text
+  shown
 }
 
 fn split_table(plan: Plan, rule: Rule, split: Split) -> Text {

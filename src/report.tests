@@ -1,14 +1,15 @@
+import ./allocation
 import ./model { Model, many_plans, written_rate }
 import ./parser
 import ./samples { plan_with }
 
-fn text_between(text: Str, opening: Str, closing: Str) -> Text {
-  (text.cut_text(opening).1 else panic("the opening is there")).cut_text(closing).0
+fn report_on(plan: Plan) -> Text { text(plan, checker.check(plan), "file") }
+
+fn text_between(whole: Str, opening: Str, closing: Str) -> Text {
+  (whole.cut_text(opening).1 else panic("the opening is there")).cut_text(closing).0
 }
 
-fn runaway_reason(rules: [Str]) -> Text {
-  text_between(check(plan_with(rules), "file").text(), ", as ", "\n")
-}
+fn runaway_reason(rules: [Str]) -> Text { text_between(report_on(plan_with(rules)), ", as ", "\n") }
 
 test "what comes back round a circle is rounded down" {
   expect runaway_reason(["5/6 of A to A plus 100%", "1/6 of A to X"])
@@ -23,7 +24,7 @@ test "it's a part of what enters the pool, which may be less than the pool charg
 test "at least as much comes back round a runaway circle as its message says" {
   var limited_count = 0
   for group in many_plans() {
-    for line in check(parser.parse(group.source()), "file").text().lines() {
+    for line in report_on(parser.parse(group.source())).lines() {
       if not line.contains("error: runaway circle") { continue }
       name = text_between(line, "% of what enters ", " comes back")
       expect text_between(line, "never settle in ", ", as ").split_text(", ").has(name)
@@ -101,6 +102,6 @@ test "every error and warning is printed, with all of its pools and rules" {
       expected.add("file:{warning.line()}: warning: {expected_warning(group, warning)}\n")
     }
 
-    expect check(plan, "file").findings == expected
+    expect findings(plan, checker.check(plan), "file") == expected
   }
 }

@@ -1,4 +1,5 @@
 // Files with one slip in them, which is made in each place in turn.
+import ../checker
 import ../model { Model }
 import ../parser
 import ../report
@@ -14,8 +15,8 @@ test "a damaged file is refused or gets a verdict" (position: u16, new_byte: u8?
     return
   }
 
-  outcome = report.check(plan, "file")
-  expect outcome.is_accepted == not outcome.text().contains(": error: ")
+  outcome = checker.check(plan)
+  expect outcome.accepts_all() == not report.text(plan, outcome, "file").contains(": error: ")
   expect report.splits(plan).is_empty()
     == plan.pools.all(pool => pool.rules.all(rule => rule.target is :to(_)))
 }
@@ -32,7 +33,8 @@ test "no slip in a name goes without a mistake or a message at its line" (seed: 
 
       // Only a declaration that nothing refers to can be renamed, and that changes no figure.
       if line.starts_with("pool ") or line.starts_with("company ") { continue }
-      expect report.check(plan, "file").findings.contains("file:{index + 1}: warning: unused key")
+      findings = report.findings(plan, checker.check(plan), "file")
+      expect findings.contains("file:{index + 1}: warning: unused key")
     }
   }
 }
