@@ -1,4 +1,5 @@
 import random
+import unicode
 import ./model { Model }
 
 fn mistakes_in(text: Str) -> List<Text> {
@@ -148,6 +149,21 @@ test "each malformed line is reported" {
     "rule r: 5% of IT to UK plus 1% plus 2%",
   )
   expect mistakes_in("pool IT\n{line}\ncompany UK\n?").map(text => text[..2]) == ["2:", "4:"]
+}
+
+test "of several mistakes in a rule, its ending is reported first, then its names, then its share" {
+  (line, message) = each(
+    (`rule " ": 5 of : by : except A, A plus`, `"A" is excepted twice`),
+    (`rule " ": 5 of : by : except A plus`, "expected the rule to end after its key"),
+    (`rule " ": 5 of : to : except A`, "expected the rule to end after its recipient"),
+    (`rule " ": 5 of : to : plus x`, `but found "x"`),
+    (`rule " ": 5 of : to :`, "a name can't be blank"),
+    (`rule r: 5 of " " by :`, "a name can't be blank"),
+    (`rule r: 5 of IT by :`, "a name is missing"),
+    (`rule r: 5 of IT to UK`, `but found "5"`),
+    (`rule " ": 5 of : to`, "expected a rule such as"),
+  )
+  expect mistakes_in(line) is [mistake] and mistake.contains(message)
 }
 
 test "a name means one thing" {
