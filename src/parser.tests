@@ -1,5 +1,6 @@
 import random
 import unicode
+import ./fraction { Fraction }
 import ./model { Model }
 
 fn mistakes_in(text: Str) -> List<Text> {

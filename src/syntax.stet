@@ -15,11 +15,14 @@ pub type Statement =
   | blank
   | companies(List<Text>)
   | pools(List<Text>)
-  | key(name: Text, members: List<(Text, Fraction)>)
+  | key(name: Text, members: List<WrittenMember>)
   | rule(WrittenRule)
+
+pub data WrittenMember { name: Text, line: Int, weight: Fraction }
 
 pub data WrittenRule {
   name: Text,
+  line: Int,
   from: Text,
   target: WrittenTarget,
   share: Fraction,
@@ -30,14 +33,14 @@ pub type WrittenTarget = to(Text) | by_key(key: Text, excepted: List<Text>)
 
 type Token = word(Text) | quoted(Text) | colon | comma
 
-pub fn read(content: Str) -> Statement {
+pub fn read(line: Int, content: Str) -> Statement {
   tokens = tokenize(content)
   match tokens {
     [] => :blank
     [:word("company"), ..] => :companies(parse_names(tokens[1..]))
     [:word("pool"), ..] => :pools(parse_names(tokens[1..]))
-    [:word("key"), ..] => parse_key(tokens[1..])
-    [:word("rule"), ..] => :rule(parse_rule(tokens[1..]))
+    [:word("key"), ..] => parse_key(line, tokens[1..])
+    [:word("rule"), ..] => :rule(parse_rule(line, tokens[1..]))
     else => fail BadLine { message: "expected a line to begin with company, pool, key or rule" }
   }
 }
@@ -105,7 +108,7 @@ fn parse_names(tokens: [Token]) -> List<Text> {
   })
 }
 
-fn parse_key(tokens: [Token]) -> Statement {
+fn parse_key(line: Int, tokens: [Token]) -> Statement {
   [named, :colon, ..] = tokens else fail BadLine {
     message: "expected a key such as: key headcount: \"UK Sales\" 60, France 22.5",
   }
@@ -115,24 +118,24 @@ fn parse_key(tokens: [Token]) -> Statement {
     fail BadLine { message: "this line gives the key \"{name}\" no members" }
   }
 
-  var members = List<(Text, Fraction)>()
+  var members = List<WrittenMember>()
   for between in tokens[2..].split_where(token => token is :comma) {
     // The comma in a weight such as 1,200 makes the rest of it look like the next member.
     if between is [:word(rest)]
         and Fraction.parse_decimal(rest) is not none
-        and members.last() is some((before, _)) {
+        and members.last() is some(before) {
       fail BadLine {
-        message: "either the weight of \"{before}\" has a comma in it, or \"{rest}\" has no weight",
+        message: "either the weight of \"{before.name}\" has a comma in it, or \"{rest}\" has no weight",
       }
     }
 
-    members.push(parse_member(between))
+    members.push(parse_member(line, between))
   }
 
   :key(name, members)
 }
 
-fn parse_member(tokens: [Token]) -> (Text, Fraction) {
+fn parse_member(line: Int, tokens: [Token]) -> WrittenMember {
   [named, ..] = tokens else fail BadLine { message: "a name is missing" }
   name = parse_name(named)
   [_, :word(written)] = tokens else fail BadLine {
@@ -143,10 +146,10 @@ fn parse_member(tokens: [Token]) -> (Text, Fraction) {
     message: "expected a weight such as 60 or 22.5 for \"{name}\", but found \"{written}\"",
   }
 
-  (name, weight)
+  WrittenMember { name, line, weight }
 }
 
-fn parse_rule(tokens: [Token]) -> WrittenRule {
+fn parse_rule(line: Int, tokens: [Token]) -> WrittenRule {
   [name, :colon, :word(share), :word("of"), from, :word("to") | :word("by"), target, ..] = tokens
     else fail BadLine {
       message: "expected a rule such as: rule it-uk: 40% of IT to \"UK Sales\" plus 5%, or: rule it: 60% of IT by headcount",
@@ -167,6 +170,7 @@ fn parse_rule(tokens: [Token]) -> WrittenRule {
 
   WrittenRule {
     name: parse_name(name),
+    line,
     from: parse_name(from),
     target: if is_by_key { :by_key(parse_name(target), excepted) } else { :to(parse_name(target)) },
     share: parse_rate(share),
