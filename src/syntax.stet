@@ -149,46 +149,88 @@ fn parse_member(line: Int, tokens: [Token]) -> WrittenMember {
   WrittenMember { name, line, weight }
 }
 
+// NAME: SHARE of POOL to RECIPIENT [plus MARKUP]
+// NAME: SHARE of POOL by KEY [except NAME, ...] [plus MARKUP]
 fn parse_rule(line: Int, tokens: [Token]) -> WrittenRule {
-  [name, :colon, :word(share), :word("of"), from, :word("to") | :word("by"), target, ..] = tokens
-    else fail BadLine {
-      message: "expected a rule such as: rule it-uk: 40% of IT to \"UK Sales\" plus 5%, or: rule it: 60% of IT by headcount",
-    }
+  var reader = RuleReader { rest: tokens }
+  name = reader.next()
+  :colon = reader.next() else fail not_a_rule()
+  :word(share) = reader.next() else fail not_a_rule()
+  :word("of") = reader.next() else fail not_a_rule()
+  from = reader.next()
 
-  is_by_key = tokens[5] is :word("by")
-  (excepted, rest) = if is_by_key { parse_except(tokens[7..]) } else { (List<Text>(), tokens[7..]) }
-  markup = match rest {
-    [] => Fraction.of(0)
-    [:word("plus"), :word(rate)] => parse_rate(rate)
-    _ if is_by_key => fail BadLine {
-      message: "expected the rule to end after its key, or with some of this, in this order: except France, \"UK Sales\" plus 5%",
-    }
-    else => fail BadLine {
-      message: "expected the rule to end after its recipient, or with a markup such as: plus 5%",
-    }
-  }
+  match reader.next() {
+    :word("to") => {
+      recipient = reader.next()
+      markup = reader.markup() else fail BadLine {
+        message: "expected the rule to end after its recipient, or with a markup such as: plus 5%",
+      }
 
-  WrittenRule {
-    name: parse_name(name),
-    line,
-    from: parse_name(from),
-    target: if is_by_key { :by_key(parse_name(target), excepted) } else { :to(parse_name(target)) },
-    share: parse_rate(share),
-    markup,
+      WrittenRule {
+        name: parse_name(name),
+        line,
+        from: parse_name(from),
+        target: :to(parse_name(recipient)),
+        share: parse_rate(share),
+        markup,
+      }
+    }
+    :word("by") => {
+      key = reader.next()
+      excepted = reader.excepted()
+      markup = reader.markup() else fail BadLine {
+        message: "expected the rule to end after its key, or with some of this, in this order: except France, \"UK Sales\" plus 5%",
+      }
+
+      WrittenRule {
+        name: parse_name(name),
+        line,
+        from: parse_name(from),
+        target: :by_key(parse_name(key), excepted),
+        share: parse_rate(share),
+        markup,
+      }
+    }
+    else => fail not_a_rule()
   }
 }
 
-// Returns the names after `except`, if it comes first, and the tokens that follow them. Only the
-// commas say where the names end, since one of them may be `plus`.
-fn parse_except(tokens: [Token]) -> (List<Text>, [Token]) {
-  var names = Set<Text>(), rest = tokens
-  while rest.first() == if names.is_empty() { Token.word("except") } else { Token.comma } {
-    name = parse_name(rest.get(1) else fail BadLine { message: "a name is missing" })
+fn not_a_rule() -> BadLine {
+  BadLine {
+    message: "expected a rule such as: rule it-uk: 40% of IT to \"UK Sales\" plus 5%, or: rule it: 60% of IT by headcount",
+  }
+}
+
+// The tokens of a rule that are still to be read.
+data RuleReader { rest: [Token] }
+
+// A token that the rule can't do without.
+fn RuleReader.next(edit self) -> read Token {
+  token = @rest.first() else fail not_a_rule()
+  @rest = @rest[1..]
+  token
+}
+
+// The names after `except`, if that comes next. Only the commas say where they end, since one of
+// them may be `plus`.
+fn RuleReader.excepted(edit self) -> List<Text> {
+  var names = Set<Text>()
+  while @rest.first() == if names.is_empty() { Token.word("except") } else { Token.comma } {
+    name = parse_name(@rest.get(1) else fail BadLine { message: "a name is missing" })
     if not names.add(name) { fail BadLine { message: "\"{name}\" is excepted twice" } }
-    rest = rest[2..]
+    @rest = @rest[2..]
   }
 
-  (names.keys(), rest)
+  names.keys()
+}
+
+// The markup that ends the rule, which is 0 if nothing is left. It's none if anything else is.
+fn RuleReader.markup(self) -> Fraction? {
+  match @rest {
+    [] => Fraction.of(0)
+    [:word("plus"), :word(rate)] => parse_rate(rate)
+    else => none
+  }
 }
 
 fn parse_name(token: Token) -> Text {
