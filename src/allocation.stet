@@ -15,14 +15,20 @@ pub data Landing { at_cost: Equation, with_markups: Equation }
 pub data Allocation { costs: List<Landing?>, runaways: List<Runaway> }
 
 pub fn allocate(plan: Plan) -> Allocation {
+  // Each pool has an item, and any figures in it are that pool's own.
   claim result.costs.size == plan.pools.size
+  claim every pool, cost in result.costs {
+    if cost is some(landing) {
+      landing.at_cost.pool == pool and landing.with_markups.pool == pool
+    }
+  }
 
   // An accepted cost lands only at companies, and leaving markups aside, its shares add up to one.
   claim every cost in result.costs {
     if cost is some(landing) {
       names_no_pool(landing.at_cost, plan.pools.size)
         and names_no_pool(landing.with_markups, plan.pools.size)
-        and landing.at_cost.terms.sum(term => term.parts.value()) == landing.at_cost.whole.value()
+        and landing.at_cost.adds_up()
     }
   }
 
@@ -143,8 +149,8 @@ pub spec fn solves(plan: Plan, costs: [Landing?], basis: Basis, values: Values) 
 // Each accepted pool is worth what its figures say. They name only companies, so whatever the
 // companies are worth, in a small enough unit, there's just one such value for each.
 pub spec fn agrees_with(costs: [Landing?], basis: Basis, values: Values) -> Bool {
-  every pool in 0..costs.size {
-    if costs[pool] is some(landing) { gives(landing.figures(basis), pool, values) }
+  every cost in costs {
+    if cost is some(landing) { landing.figures(basis).holds(values) }
   }
 }
 
@@ -158,10 +164,6 @@ pub spec fn Landing.figures(self, basis: Basis) -> Equation {
 pub spec fn charges_give(pool: Int, charges: [Charge], basis: Basis, values: Values) -> Bool {
   total = passed_on(charges, basis, values)
   values.at(pool) * total.below == total.above
-}
-
-pub spec fn gives(row: Equation, pool: Int, values: Values) -> Bool {
-  row.whole.value() * values.at(pool) == worth(row.terms, values)
 }
 
 // Counting only the money that's still in pools, each weighted by its value, no round of charges

@@ -11,7 +11,7 @@ spec fn shares_total_one(charges: [Charge]) -> Bool {
 spec fn is_sound(landing: Landing, plan: Plan, pool: Int) -> Bool {
   names_no_pool(landing.at_cost, plan.pools.size)
     and names_no_pool(landing.with_markups, plan.pools.size)
-    and landing.at_cost.terms.sum(term => term.parts.value()) == landing.at_cost.whole.value()
+    and landing.at_cost.adds_up()
     and (0 <= pool < plan.pools.size and is_balanced(plan.pools[pool]))
     and shares_total_one(plan.pools[pool].charges())
     and (every values: Values {
@@ -66,7 +66,7 @@ spec fn negated(values: Values) -> Values {
 // To be worth exactly what it passes on, a pool has to be covered for the values and their
 // negation.
 proof fn covered_both_ways(row: Equation, values: Values) {
-  claim gives(row, row.pool, values) == (row.is_covered(values) and row.is_covered(negated(values)))
+  claim row.holds(values) == (row.is_covered(values) and row.is_covered(negated(values)))
 }
 
 proof fn passed_on_negates(charges: [Charge], basis: Basis, values: Values) {
@@ -80,15 +80,14 @@ proof fn passed_on_negates(charges: [Charge], basis: Basis, values: Values) {
 
 proof fn equality_carries_over(row: Equation, plan: Plan, pool: Int, basis: Basis, values: Values) {
   require stands_for(row, plan, pool, basis)
-  claim gives(row, pool, values) == charges_give(pool, plan.pools[pool].charges(), basis, values)
+  claim row.holds(values) == charges_give(pool, plan.pools[pool].charges(), basis, values)
 
   passed_on_negates(plan.pools[pool].charges(), basis, values)
 }
 
 proof fn balance_carries_over(row: Equation, plan: Plan, pool: Int) {
   require stands_for(row, plan, pool, :at_cost)
-  claim (row.terms.sum(term => term.parts.value()) == row.whole.value())
-    == shares_total_one(plan.pools[pool].charges())
+  claim row.adds_up() == shares_total_one(plan.pools[pool].charges())
 
   equality_carries_over(row, plan, pool, :at_cost, all_ones())
 }
@@ -152,7 +151,7 @@ proof fn equality_follows(
     system[pool] is none or charges_give(pool, plan.pools[pool].charges(), basis, values)
   }
 
-  claim gives(row, row.pool, values)
+  claim row.holds(values)
 
   prove every pool in 0..system.size {
     if system[pool] is some(given) {
@@ -215,7 +214,7 @@ proof fn adds_up_to_one(row: Equation, system: [Equation?], plan: Plan) {
     system[pool] is none or shares_total_one(plan.pools[pool].charges())
   }
 
-  claim row.terms.sum(term => term.parts.value()) == row.whole.value()
+  claim row.adds_up()
 
   equality_follows(row, system, plan, :at_cost, all_ones())
 }
