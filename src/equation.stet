@@ -10,7 +10,7 @@
 import big { Nat }
 import ./fraction { Fraction, divide_exactly }
 import ./plan { Account, Charge, go_to }
-import ./ratio { Ratio }
+import ./ratio { Ratio, ratio_of }
 
 // Whether the rules' markups are left aside or added.
 pub type Basis = at_cost | with_markups
@@ -62,11 +62,9 @@ pub spec fn is_in_order(terms: [Term]) -> Bool {
 
 // What's charged for each unit in its pool: its share, or its share times (1 + its markup).
 pub spec fn rate(charge: Charge, basis: Basis) -> Ratio {
-  share = Ratio { above: charge.share.numerator.value(), below: charge.share.denominator.value() }
-  if basis is :at_cost { return share }
-  Ratio {
-    above: share.above * (charge.markup.denominator.value() + charge.markup.numerator.value()),
-    below: share.below * charge.markup.denominator.value(),
+  match basis {
+    :at_cost => ratio_of(charge.share)
+    :with_markups => ratio_of(charge.share).times(Ratio.of(1).plus(ratio_of(charge.markup)))
   }
 }
 
@@ -74,13 +72,9 @@ pub spec fn rate(charge: Charge, basis: Basis) -> Ratio {
 pub spec fn passed_on(charges: [Charge], basis: Basis, values: Values) -> Ratio {
   claim result.below > 0
 
-  last = charges.last() else return Ratio { above: 0, below: 1 }
+  last = charges.last() else return Ratio.of(0)
   before = passed_on(charges[..charges.size - 1], basis, values)
-  added = rate(last, basis)
-  Ratio {
-    above: before.above * added.below + added.above * values.at(last.to) * before.below,
-    below: before.below * added.below,
-  }
+  before.plus(rate(last, basis).times(Ratio.of(values.at(last.to))))
 }
 
 pub spec fn charges_cover(pool: Int, charges: [Charge], basis: Basis, values: Values) -> Bool {

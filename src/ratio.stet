@@ -8,6 +8,8 @@ pub spec fn ratio_of(fraction: Fraction) -> Ratio {
   Ratio { above: fraction.numerator.value(), below: fraction.denominator.value() }
 }
 
+pub spec fn Ratio.of(whole: Int) -> Ratio { Ratio { above: whole, below: 1 } }
+
 pub spec fn Ratio.equals(self, other: Ratio) -> Bool {
   @below > 0 and other.below > 0 and @above * other.below == other.above * @below
 }
@@ -27,7 +29,7 @@ pub spec fn Ratio.over(self, other: Ratio) -> Ratio {
 pub spec fn sum_of(fractions: [Fraction]) -> Ratio {
   claim result.below > 0
 
-  last = fractions.last() else return Ratio { above: 0, below: 1 }
+  last = fractions.last() else return Ratio.of(0)
   sum_of(fractions[..fractions.size - 1]).plus(ratio_of(last))
 }
 

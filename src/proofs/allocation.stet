@@ -246,10 +246,7 @@ spec fn is_at_most(low: Ratio, high: Ratio) -> Bool {
 proof fn sums_compare(low: Ratio, high: Ratio, low_added: Ratio, high_added: Ratio) {
   require low.below > 0, high.below > 0, low_added.below > 0, high_added.below > 0
   require is_at_most(low, high), is_at_most(low_added, high_added)
-  claim (low.above * low_added.below + low_added.above * low.below)
-      * (high.below * high_added.below)
-    <= (high.above * high_added.below + high_added.above * high.below)
-      * (low.below * low_added.below)
+  claim is_at_most(low.plus(low_added), high.plus(high_added))
 }
 
 // Markups never lower what's passed on, and nor does raising a recipient's value.
@@ -266,8 +263,8 @@ proof fn passed_on_grows(charges: [Charge], low: Values, high: Values) {
     passed_on_grows(before, low, high)
     bare = rate(last, :at_cost)
     billed = rate(last, :with_markups)
-    low_added = Ratio { above: bare.above * low.at(last.to), below: bare.below }
-    high_added = Ratio { above: billed.above * high.at(last.to), below: billed.below }
+    low_added = bare.times(Ratio.of(low.at(last.to)))
+    high_added = billed.times(Ratio.of(high.at(last.to)))
     charge_grows(
       bare,
       last.markup.numerator.value(),
