@@ -45,6 +45,7 @@ pub fn find(plan: Plan, runaways: [Runaway]) -> List<Problem> {
 
 // For each pool, the position of a problem that its cost can reach: its own, or else the first.
 pub fn causes(plan: Plan, problems: [Problem]) -> List<Int?> {
+  // allow(slow-guard): it's one pass over the problems in each run, as the loop below is.
   var reached = charges_between_pools(plan).first_goal(problems.map(problem => problem.pool))
   for at, problem in reverse problems {
     match problem.fault {
