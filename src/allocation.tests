@@ -1,7 +1,7 @@
 import ./fraction { Fraction }
 import ./model { Model, many_plans }
 import ./parser
-import ./samples { plan_with }
+import ./samples { company_x, company_y, plan_with }
 
 fn accepted(rules: [Str], keys: Str = "") -> List<Bool> {
   allocate(plan_with(rules, keys)).costs.map(cost => cost is not none)
@@ -10,10 +10,10 @@ fn accepted(rules: [Str], keys: Str = "") -> List<Bool> {
 test "markups raise what's billed, and leave the shares alone" {
   rules = ["20% of A to B plus 5%", "80% of A to X", "10% of B to A", "90% of B to Y plus 10%"]
   landing = allocate(plan_with(rules)).costs[0] else panic("A is accepted")
-  expect landing.at_cost.share_of(4) == Fraction.of(40, 49)
-  expect landing.at_cost.share_of(5) == Fraction.of(9, 49)
-  expect landing.with_markups.share_of(4) == Fraction.of(800, 979)
-  expect landing.with_markups.share_of(5) == Fraction.of(189, 890)
+  expect landing.at_cost.share_of(company_x) == Fraction.of(40, 49)
+  expect landing.at_cost.share_of(company_y) == Fraction.of(9, 49)
+  expect landing.with_markups.share_of(company_x) == Fraction.of(800, 979)
+  expect landing.with_markups.share_of(company_y) == Fraction.of(189, 890)
 }
 
 test "three thirds are everything, and three times 33.33% isn't" {

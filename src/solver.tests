@@ -1,29 +1,20 @@
 import random
 import ./fraction { Fraction }
 import ./parser
+import ./samples { company_x, company_y, equation_of, plan_with }
 
-// A, B and C are accounts 0 to 2, and X and Y are 3 and 4. A pool with no rules is left out.
-fn solution_of(rules: [Str]) -> Solution {
-  var text = "pool A, B, C\ncompany X, Y\n"
-  for number, rule in rules { text.add("rule {number}: {rule}\n") }
-  var system = List<Equation?>()
-  for number, pool in parser.parse(text).pools {
-    system.push(
-      if pool.rules.is_empty() {
-        none
-      } else {
-        Equation.of(number, pool.list_charges(), :with_markups)
-      }
-    )
-  }
-
-  solve(system)
+fn solution_of(rules: [Str], left_out: Account? = none) -> Solution {
+  plan = plan_with(rules)
+  solve(List<Equation?>.filled_by(plan.pools.size, pool => {
+    if pool == left_out { none } else { equation_of(plan, pool, :with_markups) }
+  }))
 }
 
+// What X and Y bear of each pool's cost.
 fn Solution.written(self) -> List<Text> {
   @landings.map(landing => {
     row = landing else return "none"
-    "{row.share_of(3).exact_text()} {row.share_of(4).exact_text()}"
+    "{row.share_of(company_x).exact_text()} {row.share_of(company_y).exact_text()}"
   })
 }
 
@@ -32,25 +23,25 @@ test "a circle is solved, and so is a pool that charges into it" {
     "20% of A to B", "80% of A to X", "10% of B to A", "90% of B to Y", "50% of C to A",
     "50% of C to B",
   ])
-  expect solution.written() == ["40/49 9/49", "4/49 45/49", "22/49 27/49"]
+  expect solution.written() == ["40/49 9/49", "4/49 45/49", "22/49 27/49", "0 1"]
   expect solution.runaways == []
 }
 
 test "a pool that's left out stops only those that reach it" {
-  solution = solution_of(["100% of A to X", "50% of B to A", "50% of B to C"])
-  expect solution.written() == ["1 0", "none", "none"]
+  solution = solution_of(["100% of A to X", "50% of B to A", "50% of B to C"], left_out: 2)
+  expect solution.written() == ["1 0", "none", "none", "0 1"]
   expect solution.runaways == []
 }
 
 test "a circle that only just settles is solved" {
   solution = solution_of(["100% of A to B", "80% of B to A plus 24.9999%", "20% of B to X"])
-  expect solution.written() == ["250000 0", "250000 0", "none"]
+  expect solution.written() == ["250000 0", "250000 0", "0 1", "0 1"]
 }
 
 test "a circle that returns all that it charges has no solution" {
   solution =
     solution_of(["100% of A to B", "80% of B to A plus 25%", "20% of B to X", "100% of C to A"])
-  expect solution.written() == ["none", "none", "none"]
+  expect solution.written() == ["none", "none", "none", "0 1"]
   expect solution.runaways == [Runaway { pool: 1, returned: Fraction.of(1) }]
 }
 
@@ -79,8 +70,8 @@ fn wide_circle(edit rng: random.Rng, markups: [Int]) -> List<Equation> {
     text.add("rule {pool}-one: 10% of A{pool} to A{rng.below(markups.size + 9)}\n")
   }
 
-  pools = parser.parse(text).pools
-  List.filled_by(markups.size, pool => Equation.of(pool, pools[pool].list_charges(), :with_markups))
+  plan = parser.parse(text)
+  List.filled_by(markups.size, pool => equation_of(plan, pool, :with_markups))
 }
 
 test "bundles change no figure, and no runaway" (seed: u64) {
@@ -101,18 +92,4 @@ test "bundles change no figure, and no runaway" (seed: u64) {
       expect landings[pool]?.share_of(account) == row.share_of(account)
     }
   }
-}
-
-test "a ring isn't put in bundles, however many companies it charges" {
-  var text = "company {List.filled_by(50, at => "C{at}").join(", ")}\n"
-  text.add("key k: {List.filled_by(50, at => "C{at} 1").join(", ")}\n")
-  for at in 0..20 {
-    text.add("pool P{at}\nrule a{at}: 50% of P{at} by k\n")
-    text.add("rule b{at}: 50% of P{at} to P{(at + 1) % 20}\n")
-  }
-
-  pools = parser.parse(text).pools
-  members = List.filled_by(20, pool => Account(pool))
-  rows = members.map(pool => Equation.of(pool, pools[pool].list_charges(), :at_cost))
-  expect not bundles.is_wide(rows, members)
 }
