@@ -7,13 +7,21 @@ const max_pools = 6
 const max_pools_with_keys = 4
 const max_companies = 4
 
-// A rule's or a charge's share is `weight` out of its pool's whole.
-pub data ModelRule { from: Int, target: ModelTarget, weight: Int, markup_percent: Int }
-pub type ModelTarget = to(Int) | by_key(key: Int, excepted: List<Int>)
-pub data Charge { rule: Int, from: Int, to: Int, weight: Int, markup_percent: Int }
+// Every markup is a multiple of this many percent. Counting in such steps, and not in percent,
+// keeps the determinants small enough for an Int. A charge at cost is 20 steps, and one plus 25%
+// is 25.
+const markup_step = 5
+const steps_at_cost = 100 / markup_step
 
-// A member is an account and a number of units, each of which is written as `hundredths` / 100.
-pub data ModelKey { members: List<(Int, Int)>, hundredths: Int }
+// A rule's or a charge's share is `parts` out of its pool's whole.
+pub data ModelRule { from: Int, target: ModelTarget, parts: Int, markup_percent: Int }
+pub type ModelTarget = to(Int) | by_key(key: Int, excepted: List<Int>)
+pub data Charge { rule: Int, from: Int, to: Int, parts: Int, markup_percent: Int }
+
+// Weights are small whole numbers. So that the file has decimals too, a key's are all written times
+// `scale_percent` / 100, which changes no share.
+pub data ModelMember { account: Int, weight: Int }
+pub data ModelKey { members: List<ModelMember>, scale_percent: Int }
 
 // `lost` is what rounding to the nearest took off the share, in one unit for all of a cost's rows.
 pub data ModelPercent { company: Int, hundredths: Int, lost: Int }
@@ -64,31 +72,31 @@ fn Model.of_size(seed: u64, pool_count: Int, company_count: Int, has_keys: Bool)
   for from in 0..pool_count {
     var total = 0
     for _ in 0..=rng.below(4) {
-      weight = [0, 1, 1, 1, 1, 2, 3, 4][rng.below(8)]
+      parts = [0, 1, 1, 1, 1, 2, 3, 4][rng.below(8)]
       markup_percent = [0, 0, 0, 0, 5, 25, 100, 200][rng.below(8)]
       var rule = ModelRule {
         from,
         target: :to(rng.below(pool_count + company_count)),
-        weight,
+        parts,
         markup_percent,
       }
 
       if has_keys and rng.below(4) > 0 {
         key = rng.below(keys.size)
-        var excepted = keys[key].members.map(member => member.0)
+        var excepted = keys[key].members.map(member => member.account)
         rng.shuffle(edit excepted)
         excepted.truncate([0, 0, 1, 2][rng.below(4)])
         rule.target = :by_key(key, excepted)
 
-        // A multiple of the recipients' units keeps each part's weight a small whole number.
-        units = recipients(keys, rule).sum(member => member.1)
-        rule.weight = min(weight, 2) * max(units, 1)
+        // A multiple of the recipients' total weight gives each charge a whole number of parts.
+        total_weight = recipients(keys, rule).sum(member => member.weight)
+        rule.parts = min(parts, 2) * max(total_weight, 1)
 
         // Sometimes the other rules total 100% without one that has nobody to charge.
-        if units == 0 and rng.below(3) == 0 { total -= rule.weight }
+        if total_weight == 0 and rng.below(3) == 0 { total -= rule.parts }
       }
 
-      total += rule.weight
+      total += rule.parts
       rules.push(rule)
     }
 
@@ -109,18 +117,20 @@ fn any_key(edit rng: random.Rng, account_count: Int) -> ModelKey {
   rng.shuffle(edit accounts)
   accounts.truncate(2 + rng.below(4))
   ModelKey {
-    members: accounts.map(account => (account, [0, 1, 1, 1, 2, 3][rng.below(6)])),
-    hundredths: [100, 25, 7, 150_050][rng.below(4)],
+    members: accounts.map(account => ModelMember {
+      account,
+      weight: [0, 1, 1, 1, 2, 3][rng.below(6)],
+    }),
+    scale_percent: [100, 25, 7, 150_050][rng.below(4)],
   }
 }
 
-// Each of a rule's recipients, and its units.
-pub fn recipients(keys: [ModelKey], rule: ModelRule) -> List<(Int, Int)> {
+pub fn recipients(keys: [ModelKey], rule: ModelRule) -> List<ModelMember> {
   match rule.target {
-    :to(account) => [(account, 1)]
-    :by_key(key, excepted) => keys[key].members.filter(
-      ((account, units)) => account != rule.from and not excepted.has(account) and units != 0
-    )
+    :to(account) => [ModelMember { account, weight: 1 }]
+    :by_key(key, excepted) => keys[key].members.filter(member => {
+      member.account != rule.from and not excepted.has(member.account) and member.weight != 0
+    })
   }
 }
 
@@ -128,13 +138,13 @@ fn written_out(keys: [ModelKey], rules: [ModelRule]) -> List<Charge> {
   var charges = List<Charge>()
   for number, rule in rules {
     members = recipients(keys, rule)
-    for (to, units) in members {
-      weight = rule.weight * units / members.sum(member => member.1)
+    total_weight = members.sum(member => member.weight)
+    for member in members {
       charges.push(Charge {
         rule: number,
         from: rule.from,
-        to,
-        weight,
+        to: member.account,
+        parts: rule.parts * member.weight / total_weight,
         markup_percent: rule.markup_percent,
       })
     }
@@ -146,7 +156,7 @@ fn written_out(keys: [ModelKey], rules: [ModelRule]) -> List<Charge> {
 // The rules that make any such charge above 0%, in order, and once each.
 pub fn Model.rules_where(self, is_wanted: fn(Charge) -> Bool) -> List<Int> {
   Set.of(
-    @charges.filter(charge => charge.weight > 0 and is_wanted(charge)).map(charge => charge.rule)
+    @charges.filter(charge => charge.parts > 0 and is_wanted(charge)).map(charge => charge.rule)
   ).keys()
 }
 
@@ -154,12 +164,12 @@ pub fn Model.rules_where(self, is_wanted: fn(Charge) -> Bool) -> List<Int> {
 pub fn Model.stranded(self, pool: Int) -> List<Int> {
   List.filled_by(@rules.size, number => number).filter(number => {
     rule = @rules[number]
-    rule.from == pool and rule.weight > 0 and recipients(@keys, rule).is_empty()
+    rule.from == pool and rule.parts > 0 and recipients(@keys, rule).is_empty()
   })
 }
 
-pub fn ModelKey.weight_text(self, units: Int) -> Text {
-  "{units * @hundredths / 100}.{(units * @hundredths % 100).zero_pad(2)}"
+pub fn ModelKey.weight_text(self, weight: Int) -> Text {
+  "{weight * @scale_percent / 100}.{(weight * @scale_percent % 100).zero_pad(2)}"
 }
 
 fn Model.target_text(self, rule: ModelRule) -> Text {
@@ -179,12 +189,13 @@ pub fn Model.name_of(self, account: Int) -> Text {
 pub fn Model.source(self) -> Text {
   var text = ""
   for number, rule in @rules {
-    text.add("rule {number}: {rule.weight}/{@wholes[rule.from]} of {@name_of(rule.from)}")
+    text.add("rule {number}: {rule.parts}/{@wholes[rule.from]} of {@name_of(rule.from)}")
     text.add(" {@target_text(rule)} plus {rule.markup_percent}%\n")
   }
 
   for number, key in @keys {
-    members = key.members.map(((account, units)) => "{@name_of(account)} {key.weight_text(units)}")
+    members =
+      key.members.map(member => "{@name_of(member.account)} {key.weight_text(member.weight)}")
     for line in members.chunks(3) { text.add("key K{number}: {line.join(", ")}\n") }
   }
 
@@ -214,7 +225,7 @@ pub fn written_rate(above: Int, below: Int) -> Text {
 // How a message shows the rule.
 pub fn Model.rule_text(self, number: Int) -> Text {
   rule = @rules[number]
-  share = written_rate(rule.weight, @wholes[rule.from])
+  share = written_rate(rule.parts, @wholes[rule.from])
   markup = if rule.markup_percent == 0 { "" } else { " plus {rule.markup_percent}%" }
   "rule {number}: {share} of {@name_of(rule.from)} {@target_text(rule)}{markup}"
 }
@@ -224,7 +235,7 @@ pub fn Model.reached_from(self, start: Int) -> List<Int> {
   var reached: List<Int> = [start]
   for _ in 0..@pool_count() {
     for charge in @charges {
-      if charge.weight > 0 and reached.has(charge.from) { _ = reached.push_unique(charge.to) }
+      if charge.parts > 0 and reached.has(charge.from) { _ = reached.push_unique(charge.to) }
     }
   }
 
@@ -242,7 +253,7 @@ pub fn Model.circle_of(self, pool: Int) -> List<Int> {
 
 // Below 0 for a leak, and above it for a double charge.
 pub fn Model.excess(self, pool: Int) -> Int {
-  @rules.filter(rule => rule.from == pool).sum(rule => rule.weight) - @wholes[pool]
+  @rules.filter(rule => rule.from == pool).sum(rule => rule.parts) - @wholes[pool]
 }
 
 pub fn Model.accepts(self, pool: Int) -> Bool {
@@ -305,7 +316,7 @@ pub fn Model.markup_on_cost(self, pool: Int) -> (Int, Int) {
   for at, from in pools {
     replaced[at][0] = @charges
       .filter(charge => charge.from == from)
-      .sum(charge => charge.weight * charge.markup_percent / 5)
+      .sum(charge => charge.parts * charge.markup_steps())
   }
 
   (determinant(replaced), determinant(matrix))
@@ -316,29 +327,34 @@ pub fn Model.markup_on_cost(self, pool: Int) -> (Int, Int) {
 pub fn Model.returned_to(self, pool: Int) -> (Int, Int)? {
   others = @circle_of(pool).filter(other => other != pool)
   if not @settles(others) { return none }
-  below = 20 * @wholes[pool] * determinant(@matrix(others, true))
+  below = steps_at_cost * @wholes[pool] * determinant(@matrix(others, true))
   (below - determinant(@matrix(@circle_of(pool), true)), below)
 }
 
 pub fn Model.passes_two_markups(self, pool: Int) -> Bool {
-  marked_up = @charges.filter(charge => charge.weight > 0 and charge.markup_percent > 0)
+  marked_up = @charges.filter(charge => charge.parts > 0 and charge.markup_percent > 0)
   marked_up.any(
     first => @reached_from(pool).has(first.from)
       and marked_up.any(second => @reached_from(first.to).has(second.from))
   )
 }
 
-// I - Q, with each row multiplied by 20 times its pool's whole.
+// I - Q in whole numbers: each row is multiplied by its pool's whole, and by `steps_at_cost`.
 fn Model.matrix(self, pools: [Int], has_markups: Bool) -> List<List<Int>> {
   pools.map(from => pools.map(to => {
-    (if from == to { 20 * @wholes[from] } else { 0 }) - @charged(from, to, has_markups)
+    (if from == to { steps_at_cost * @wholes[from] } else { 0 }) - @charged(from, to, has_markups)
   }))
 }
 
+fn Charge.markup_steps(self) -> Int { @markup_percent / markup_step }
+
+// An entry of Q, multiplied in the same way.
 fn Model.charged(self, from: Int, to: Int, has_markups: Bool) -> Int {
   @charges
     .filter(charge => charge.from == from and charge.to == to)
-    .sum(charge => charge.weight * (if has_markups { 20 + charge.markup_percent / 5 } else { 20 }))
+    .sum(
+      charge => charge.parts * (steps_at_cost + if has_markups { charge.markup_steps() } else { 0 })
+    )
 }
 
 fn determinant(matrix: [List<Int>]) -> Int {

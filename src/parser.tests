@@ -332,7 +332,7 @@ test "every rule is read as written, in any order and layout" (seed: u64) {
     rule = pool.rules.first_where(rule => rule.name == "{number}") else panic("the rule is read")
     whole = u64(group.wholes[written.from])
     expect read.name_of(rule.from) == pool.name
-    expect rule.share == Fraction.of(u64(written.weight), whole)
+    expect rule.share == Fraction.of(u64(written.parts), whole)
     expect rule.markup == Fraction.of(u64(written.markup_percent), 100)
     expect text.lines()[rule.line - 1].replace("\u{a0}", " ").words().get(1) == "{number}:"
 
@@ -341,7 +341,7 @@ test "every rule is read as written, in any order and layout" (seed: u64) {
     for charge in charges {
       found = rule.charges.first_where(found => read.name_of(found.to) == group.name_of(charge.to))
         else panic("the recipient is charged")
-      expect found.share == Fraction.of(u64(charge.weight), whole) and found.markup == rule.markup
+      expect found.share == Fraction.of(u64(charge.parts), whole) and found.markup == rule.markup
     }
   }
 }

@@ -61,7 +61,7 @@ fn expected_error(group: Model, plan: Plan, problem: Problem) -> Text {
       written = group.rules[problem.line - 1]
       :by_key(key, _) = written.target else panic("the rule is by key")
       "leak: K{key} leaves {group.name_of(written.from)} nobody to charge, so "
-        + "{written_rate(written.weight, whole)} lands nowhere\n"
+        + "{written_rate(written.parts, whole)} lands nowhere\n"
         + "  line {problem.line}, {group.rule_text(problem.line - 1)}\n"
     }
     :no_exit(circle) =>

@@ -74,7 +74,7 @@ test "warnings on one line go by their first recipient, with a markup warning la
 
 test "a rule is named exactly when its markup can fall on another" (seed: u64) {
   group = Model(seed, has_keys: each(false, true))
-  marked_up = group.charges.filter(charge => charge.weight > 0 and charge.markup_percent > 0)
+  marked_up = group.charges.filter(charge => charge.parts > 0 and charge.markup_percent > 0)
   var named = Set<Text>()
   for warning in find(parser.parse(group.source())) {
     :stacked_markups(above, beneath) = warning else continue

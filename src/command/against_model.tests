@@ -57,17 +57,18 @@ fn expected_splits(group: Model) -> List<Text> {
   for number, rule in group.rules {
     :by_key(key, _) = rule.target else continue
     lines.push(group.rule_text(number))
-    var rows = model.recipients(group.keys, rule).map(((to, units)) => (group.name_of(to), units))
+    var rows = model.recipients(group.keys, rule)
+      .map(member => (group.name_of(member.account), member.weight))
     total = rows.sum(row => row.1)
     if total > 0 {
       lines.push("charged to weight share exact share")
       rows.push(("(total)", total))
     }
 
-    for (label, units) in rows {
-      weight = group.keys[key].weight_text(units).without_trailing_zeros()
-      share = (rule.weight * units, group.wholes[rule.from] * total)
-      lines.push("{label} {weight} {percent(share)} {exact(share)}")
+    for (label, weight) in rows {
+      digits = group.keys[key].weight_text(weight).without_trailing_zeros()
+      share = (rule.parts * weight, group.wholes[rule.from] * total)
+      lines.push("{label} {digits} {percent(share)} {exact(share)}")
     }
 
     lines.push("")
