@@ -1,14 +1,25 @@
 #!/bin/sh
-# Runs groups that blend keys, whose fractions have thousands of digits. Each limit is between three
-# and four times what the run needs. slow/blend.sh has larger ones.
+# Runs groups that blend keys, whose fractions have thousands of digits. Each limit is at least three
+# times what the run needs. slow/blend.sh has larger ones.
 set -eu
-. "$(dirname "$0")/blend_helpers"
+. "$(dirname "$0")/helpers"
+. "$(dirname "$0")/blend_groups"
 
 blend 60 300
-expect_output 32 '2471873166 246981' --csv
-expect_output 32 '3058939503 63955719'
+limit_yardsticks 32
+expect_exit 0 "$PROGRAM" --csv - < group
+expect_same "$(cksum < out)" '2471873166 246981'
+
+limit_yardsticks 32
+expect_exit 0 "$PROGRAM" - < group
+expect_same "$(cksum < out)" '3058939503 63955719'
 
 drawn 40 800 5 0
-expect_output 60 '913151189 438461' --csv
+limit_yardsticks 60
+expect_exit 0 "$PROGRAM" --csv - < group
+expect_same "$(cksum < out)" '913151189 438461'
+
 drawn 70 500 3 1
-expect_output 40 '590543598 483491' --csv
+limit_yardsticks 40
+expect_exit 0 "$PROGRAM" --csv - < group
+expect_same "$(cksum < out)" '590543598 483491'

@@ -1,27 +1,22 @@
 #!/bin/sh
 # Runs large groups through the built program, $PROGRAM, and checks answers that are known by hand.
 set -eu
-
-expect_line() {
-  grep -q -- "$1" out || { echo "expected '$1', but the report ends: $(tail -n 1 out)"; exit 1; }
-}
+. "$(dirname "$0")/helpers"
 
 # A chain of 50,000 pools, which mustn't need a deep stack or a square matrix.
 awk 'BEGIN {
   print "company UK\npool P50000\nrule last: 100% of P50000 to UK plus 5%"
   for (i = 1; i < 50000; i++) print "pool P" i "\nrule r" i ": 100% of P" i " to P" i + 1
 }' > chain
-"$PROGRAM" chain > out
-expect_line '^50,000 of 50,000 costs accepted, 0 errors, 0 warnings$'
-[ "$(grep -c '^  UK  *100.0000%  *105.0000%  1$' out)" = 50000 ]
+expect_exit 0 "$PROGRAM" chain
+expect_line out '^50,000 of 50,000 costs accepted, 0 errors, 0 warnings$'
+expect_same "$(grep -c '^  UK  *100.0000%  *105.0000%  1$' out)" 50000
 
 # The same, closed into a circle with no exit. All of its rules are named.
 sed 's/to UK plus 5%/to P1/' chain > trap
-code=0
-"$PROGRAM" trap > out || code=$?
-[ "$code" = 1 ]
-expect_line '^0 of 50,000 costs accepted, 1 error, 0 warnings$'
-[ "$(grep -c '^  line ' out)" = 50000 ]
+expect_exit 1 "$PROGRAM" trap
+expect_line out '^0 of 50,000 costs accepted, 1 error, 0 warnings$'
+expect_same "$(grep -c '^  line ' out)" 50000
 
 # 50 pools that each charge 1% to all 50, and half to a company of their own. Each pool is then
 # passed 1/50 of a unit in all, so its own company bears 1/2 + 1/100 of its cost.
@@ -35,18 +30,16 @@ all_to_all() {
 }
 
 all_to_all 99.9999999999999999999%
-"$PROGRAM" circle > out
-expect_line '^50 of 50 costs accepted'
-[ "$(grep -c '  51/100$' out)" = 50 ]
-[ "$(grep -c '  1/100$' out)" = 2450 ]
+expect_exit 0 "$PROGRAM" circle
+expect_line out '^50 of 50 costs accepted'
+expect_same "$(grep -c '  51/100$' out)" 50
+expect_same "$(grep -c '  1/100$' out)" 2450
 
 # With the markup larger by too little for a float to hold, everything comes back.
 all_to_all 100%
-code=0
-"$PROGRAM" circle > out || code=$?
-[ "$code" = 1 ]
-expect_line 'error: runaway circle'
-expect_line '^0 of 50 costs accepted, 1 error'
+expect_exit 1 "$PROGRAM" circle
+expect_line out 'error: runaway circle'
+expect_line out '^0 of 50 costs accepted, 1 error'
 
 # 40 pools and 100 companies in one key, whose weights divide badly, and the same rules written out.
 headcount() {
@@ -65,8 +58,8 @@ headcount() {
       }
     }
   }' > group
-  "$PROGRAM" group > out
-  expect_line '^40 of 40 costs accepted, 0 errors, 40 warnings$'
+  expect_exit 0 "$PROGRAM" group
+  expect_line out '^40 of 40 costs accepted, 0 errors, 40 warnings$'
 }
 
 headcount 0
@@ -79,13 +72,13 @@ awk 'BEGIN {
   print "pool IT\nrule a: 50% of IT by sites\nrule b: 50% of IT by sites"
   for (i = 1; i <= 100000; i++) print "company C" i "\nkey sites: C" i " 2.5"
 }' > wide
-"$PROGRAM" --splits wide > out
-expect_line '^1 of 1 cost accepted, 0 errors, 1 warning$'
-[ "$(grep -c ' 2.5  *0.0005%  1/200000$' out)" = 200000 ]
-[ "$(grep -c '  1/100000$' out)" = 100000 ]
+expect_exit 0 "$PROGRAM" --splits wide
+expect_line out '^1 of 1 cost accepted, 0 errors, 1 warning$'
+expect_same "$(grep -c ' 2.5  *0.0005%  1/200000$' out)" 200000
+expect_same "$(grep -c '  1/100000$' out)" 100000
 
 # Each of those shares is nearest to 0.00, but the ledger still has to spread the whole cost.
-"$PROGRAM" --csv wide > out 2> err
+expect_exit 0 "$PROGRAM" --csv wide
 awk 'BEGIN {
   print "cost,company,percent"
   for (i = 1; i <= 100000; i++) print "IT,C" i "," (i <= 10000 ? "0.01" : "0.00")
@@ -93,7 +86,7 @@ awk 'BEGIN {
 "$PROGRAM" wide | sed -n '/: warning: /,$p' | cmp - err
 
 # The 40 costs that divide badly, whose fractions are hundreds of digits long, each total 100.00.
-"$PROGRAM" --csv group > out 2> err
+expect_exit 0 "$PROGRAM" --csv group
 awk -F, 'NR > 1 { sub(/\./, "", $3); total[$1] += $3 }
   END { for (cost in total) print total[cost] }' out > totals
-[ "$(grep -c '^10000$' totals)" = 40 ]
+expect_same "$(grep -c '^10000$' totals)" 40

@@ -1,37 +1,4 @@
-# Makes groups that blend keys, and runs them through the built program, $PROGRAM, against a limit.
-
-# The processor seconds that this shell's commands have taken so far.
-seconds_used() {
-  times > used
-  awk -F '[ms ]' 'NR == 2 { print 60 * ($1 + $4) + $2 + $5 }' used > seconds
-}
-
-# Limits are in units of the time that this takes, so that they suit any machine and any build. It
-# has long fractions to reduce, but only one pool, and so nothing to solve.
-awk 'BEGIN {
-  print "pool IT\nrule it: 100% of IT by k"
-  for (i = seed = 1; i <= 3000; i++) {
-    printf "company C%d\nkey k: C%d ", i, i
-    for (j = 0; j < 200; j++) printf "%d", seed = seed * 16807 % 2147483647
-    print ""
-  }
-}' > yardstick
-seconds_used
-before=$(cat seconds)
-"$PROGRAM" --csv yardstick > out 2> err
-seconds_used
-unit=$(awk -v before="$before" '{ print $1 - before }' seconds)
-
-# Takes a limit, the output's checksum, and any options. The checksums are of what the program
-# printed before it was made quicker.
-expect_output() {
-  limit=$(awk -v unit="$unit" -v units="$1" 'BEGIN { print int(unit * units) + 1 }')
-  expected=$2
-  shift 2
-  (ulimit -t "$limit" && exec "$PROGRAM" "$@" - < group > out 2> err) ||
-    { echo "it failed, or took over $limit seconds: $(tail -n 1 err)"; exit 1; }
-  [ "$(cksum < out)" = "$expected" ] || { echo "expected $expected, but got $(cksum < out)"; exit 1; }
-}
+# Makes groups that blend keys, for test/blend.sh and slow/blend.sh. Each is saved in the file group.
 
 # Each of P pools charges the others and C companies, by three keys whose weights are like real ones.
 blend() {
