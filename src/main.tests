@@ -6,6 +6,7 @@ import ./samples { faults_rules, group_rules, keys_rules }
 const group_report: Str = embed "../examples/group.out"
 const keys_report: Str = embed "../examples/keys.out"
 const faults_report: Str = embed "../examples/faults.out"
+const readme: Str = embed "../README.md"
 
 pub fn with_tool(scene: fn()) {
   files = [("group.rules", group_rules), ("faults.rules", faults_rules)]
@@ -23,6 +24,16 @@ test "sound rules exit with 0" with scenarios {
 test "the example with keys is shown with its working" with scenarios {
   with_tool(() => {
     expect run_command("--splits -", input: keys_rules) == CommandResult { stdout: keys_report }
+  })
+}
+
+test "README.md's examples run as they're shown" with scenarios {
+  expect readme.contains(group_rules) and readme.contains(keys_rules)
+  expect readme.contains(group_report.replace("group.rules", "examples/group.rules"))
+  expect readme.contains(keys_report.cut_text("\n\n").0)
+  with_tool(() => {
+    exported = run_command("--csv group.rules")
+    expect exported.exit_code == 0 and readme.contains("```\n{exported.stdout}```")
   })
 }
 
