@@ -161,6 +161,7 @@ pub fn Equation.substituted(self, at: Size, other: Equation) -> Equation {
         + times.numerator.value() * other.surplus(values)
   }
 
+  // The new surplus is made of the two old ones, so it can only have a sign that they allow.
   prove every values: Values {
     combines(
       worth(terms, values) - whole.value() * values.at(@pool),

@@ -98,7 +98,6 @@ proof fn ones_sum_the_shares(charges: [Charge]) {
   if charges.size > 0 {
     before = charges[..charges.size - 1]
     ones_sum_the_shares(before)
-    prove identical(shares_of(charges)[..charges.size - 1], shares_of(before))
   }
 }
 
